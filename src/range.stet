@@ -1,0 +1,118 @@
+// Ranges of integers, and how far arithmetic on their members can reach.
+import big { Integer }
+
+pub type Operation = add | sub | mul
+
+// What an operation means, in exact arithmetic.
+pub spec fn exact(operation: Operation, x: Int, y: Int) -> Int {
+  match operation {
+    :add => x + y
+    :sub => x - y
+    :mul => x * y
+  }
+}
+
+// The integers from `low` to `high`, including both. It's never empty.
+pub data Range { low: Integer, high: Integer } where low.compare(high) <= 0
+
+pub Range is Shown {
+  fn text(self) -> Text { "{@low}..={@high}" }
+}
+
+pub spec fn Range.holds(self, x: Int) -> Bool { @low.value() <= x <= @high.value() }
+
+// For ends that don't fit an Int, write `Range { low, high }`.
+pub fn Range.new(low: Int, high: Int) -> Range {
+  require low <= high
+  claim result.low.value() == low and result.high.value() == high
+
+  Range { low: Integer.from_int(low), high: Integer.from_int(high) }
+}
+
+pub fn Range.has(self, value: Integer) -> Bool {
+  claim result == @holds(value.value())
+
+  @low.compare(value) <= 0 and value.compare(@high) <= 0
+}
+
+// Returns true if all of `other` is inside this range.
+pub fn Range.covers(self, other: Range) -> Bool {
+  claim result == (@holds(other.low.value()) and @holds(other.high.value()))
+
+  @has(other.low) and @has(other.high)
+}
+
+// The distance between the two ends, which is one less than the number of members.
+pub fn Range.span(self) -> Integer {
+  claim result.value() == @high.value() - @low.value()
+
+  @high.sub(@low)
+}
+
+// Whether the operation gives `target` for some end of `a` and some end of `b`.
+pub spec fn is_reached(operation: Operation, a: Range, b: Range, target: Int) -> Bool {
+  target == exact(operation, a.low.value(), b.low.value())
+    or target == exact(operation, a.low.value(), b.high.value())
+    or target == exact(operation, a.high.value(), b.low.value())
+    or target == exact(operation, a.high.value(), b.high.value())
+}
+
+// Returns the smallest range that has the operation's result for all members of `a` and `b`.
+pub fn reach(operation: Operation, a: Range, b: Range) -> Range {
+  claim every x: Integer {
+    every y: Integer {
+      if a.holds(x.value()) and b.holds(y.value()) {
+        result.holds(exact(operation, x.value(), y.value()))
+      }
+    }
+  }
+
+  claim is_reached(operation, a, b, result.low.value())
+  claim is_reached(operation, a, b, result.high.value())
+
+  match operation {
+    :add => Range { low: a.low.add(b.low), high: a.high.add(b.high) }
+    :sub => Range { low: a.low.sub(b.high), high: a.high.sub(b.low) }
+    :mul => {
+      products = hull(scaled(b, a.low), scaled(b, a.high))
+      prove every x: Integer {
+        every y: Integer {
+          if a.holds(x.value()) and b.holds(y.value()) { products.holds(x.value() * y.value()) }
+        }
+      } by {
+        product_is_between(a.low.value(), x.value(), a.high.value(), y.value())
+        product_is_between(b.low.value(), y.value(), b.high.value(), a.low.value())
+        product_is_between(b.low.value(), y.value(), b.high.value(), a.high.value())
+      }
+
+      products
+    }
+  }
+}
+
+// Returns the smallest range that covers both.
+pub fn hull(a: Range, b: Range) -> Range {
+  claim result.low.value() == min(a.low.value(), b.low.value())
+  claim result.high.value() == max(a.high.value(), b.high.value())
+
+  Range {
+    low: if a.low.compare(b.low) <= 0 { a.low } else { b.low },
+    high: if a.high.compare(b.high) >= 0 { a.high } else { b.high },
+  }
+}
+
+fn scaled(range: Range, factor: Integer) -> Range {
+  spec from_low = factor.value() * range.low.value()
+  spec from_high = factor.value() * range.high.value()
+
+  claim result.low.value() == min(from_low, from_high)
+  claim result.high.value() == max(from_low, from_high)
+
+  (a, b) = (factor.mul(range.low), factor.mul(range.high))
+  if a.compare(b) <= 0 { Range { low: a, high: b } } else { Range { low: b, high: a } }
+}
+
+proof fn product_is_between(low: Int, x: Int, high: Int, factor: Int) {
+  require low <= x <= high
+  claim min(low * factor, high * factor) <= x * factor <= max(low * factor, high * factor)
+}
