@@ -3,7 +3,24 @@
 
 pub module
 
+import ./src/moduli
 import ./src/range
+import ./src/refusal
+import ./src/scheme
+
+// The moduli for a range, a part width and the faults to tolerate. Start here.
+pub type Scheme = scheme.Scheme
 
 // The integers from `low` to `high`, including both.
 pub type Range = range.Range
+
+// How many parts may be missing, and how many others may be wrong.
+pub type Faults = scheme.Faults
+
+// How many bits each remainder has to fit in.
+pub type PartBits = scheme.PartBits
+
+pub type Modulus = moduli.Modulus
+
+// Why a request was turned down.
+pub type Refusal = refusal.Refusal

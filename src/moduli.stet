@@ -1,0 +1,110 @@
+// Picks moduli with no common factors.
+import big { Integer }
+
+pub type Modulus = Int where it >= 2
+
+// Whether two positive numbers have no common factor.
+pub spec fn are_coprime(a: Int, b: Int) -> Bool {
+  opaque
+  a > 0 and b > 0 and every factor in 2..=min(a, b) { a % factor != 0 or b % factor != 0 }
+}
+
+// Whether the moduli are in rising order, and no two have a common factor.
+pub spec fn is_basis(moduli: [Modulus]) -> Bool {
+  every j in 0..moduli.size {
+    every i in 0..j { moduli[i] < moduli[j] and are_coprime(moduli[i], moduli[j]) }
+  }
+}
+
+pub spec fn product(moduli: [Modulus]) -> Int {
+  claim result >= 1
+
+  if moduli.size == 0 { 1 } else { moduli[0] * product(moduli[1..]) }
+}
+
+// Whether the moduli still tell apart numbers that differ by up to `span`, after they have lost
+// the last `spares`. Those are the largest, so losing any others does less harm.
+pub spec fn is_enough(moduli: [Modulus], spares: Int, span: Int) -> Bool {
+  0 <= spares < moduli.size and product(moduli[..moduli.size - spares]) > span
+}
+
+// Returns moduli of at most `limit`, or none if there aren't enough of those.
+//
+// Stored parts can only be read with the moduli that made them, so this choice must never change.
+pub fn pick(limit: Int, spares: Int, span: Integer) -> List<Modulus>? {
+  require spares >= 0
+  claim if result is some(moduli) {
+    is_basis(moduli)
+      and is_enough(moduli, spares, span.value())
+      and every modulus in moduli { modulus <= limit }
+  }
+
+  // The largest numbers hold the most, but one such as 255 uses up three primes. If that leaves too
+  // few, one modulus for each prime goes as far as any choice can.
+  scan(limit, spares, span, :any_number) else scan(limit, spares, span, :prime_powers)
+}
+
+type Candidates = any_number | prime_powers
+
+// Counts down from `limit`, and takes each candidate that shares no factor with an earlier one.
+fn scan(limit: Int, spares: Int, span: Integer, candidates: Candidates) -> List<Modulus>? {
+  require spares >= 0
+  claim if result is some(found) {
+    is_basis(found)
+      and is_enough(found, spares, span.value())
+      and every modulus in found { modulus <= limit }
+  }
+
+  if spares >= limit { return none }
+  var moduli = List<Modulus>(), capacity = Integer.from_int(1), candidate = limit
+  while candidate >= 2 {
+    invariant candidate <= limit and every modulus in moduli { candidate < modulus <= limit }
+    invariant is_basis(moduli)
+    invariant capacity.value() == product(moduli[..max(moduli.size - spares, 0)])
+
+    is_wanted = candidates is :any_number or is_prime_power(candidate)
+    if is_wanted and shares_no_factor(candidate, moduli) {
+      spec before = moduli
+      moduli.insert(0, candidate)
+      if moduli.size > spares {
+        prove moduli[..moduli.size - spares][1..] == before[..before.size - spares]
+        capacity = capacity.mul_int(candidate)
+        if capacity.compare(span) > 0 { return moduli }
+      }
+    }
+
+    candidate -= 1
+  }
+
+  none
+}
+
+fn shares_no_factor(candidate: Modulus, moduli: [Modulus]) -> Bool {
+  claim if result {
+    every modulus in moduli { are_coprime(candidate, modulus) }
+  }
+
+  prove every modulus in moduli {
+    if candidate.gcd(modulus) == 1 { are_coprime(candidate, modulus) }
+  } by {
+    gcd_finds_factors(candidate, modulus)
+  }
+
+  moduli.all(modulus => candidate.gcd(modulus) == 1)
+}
+
+proof fn gcd_finds_factors(a: Modulus, b: Modulus) {
+  claim if a.gcd(b) == 1 { are_coprime(a, b) }
+}
+
+// Trial division is quick enough, since this only runs after a scan has been through every number.
+fn is_prime_power(n: Modulus) -> Bool {
+  for factor in 2..=n.isqrt() {
+    if n % factor != 0 { continue }
+    var rest: Int = n
+    while rest > 1 and rest % factor == 0 { rest /= factor }
+    return rest == 1
+  }
+
+  true
+}

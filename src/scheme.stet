@@ -1,0 +1,41 @@
+// Turns a range, a part width and the faults to tolerate into moduli.
+import ./moduli { Modulus, is_basis, is_enough, pick }
+import ./range { Range }
+import ./refusal { Refusal }
+
+// How many of a number's parts may be missing, and how many others may be wrong at the same time.
+pub data Faults { missing: Size = 0, wrong: Size = 0 }
+
+// A wrong part takes two spares: one to find it, and one to stand in for it.
+pub fn Faults.spares(self) -> Int { @missing + 2 * @wrong }
+
+pub type PartBits = Int where it >= 1
+
+// What the two ends have to agree on. The same arguments always make the same scheme.
+pub type Scheme {
+  pub readonly range: Range,
+  pub readonly faults: Faults,
+  // One for each part, in rising order.
+  pub readonly moduli: List<Modulus>,
+}
+  claim is_basis(@moduli)
+  claim is_enough(@moduli, @faults.spares(), @range.high.value() - @range.low.value())
+
+// `range` is the protected range. It has to hold every result that you'll work out, and not just
+// the numbers that you encode.
+pub fn Scheme.new(range: Range, part_bits: PartBits, faults: Faults) -> Scheme fails Refusal {
+  claim if succeeds { result.range == range and result.faults == faults }
+  claim if succeeds {
+    every modulus in result.moduli { modulus <= 1 << min(part_bits, 63) }
+  }
+
+  moduli =
+    pick(largest_modulus(part_bits), faults.spares(), range.span()) else fail :parts_too_narrow
+
+  Scheme { range, faults, moduli }
+}
+
+// A modulus is an Int, so a part of 64 bits or more has room left over.
+fn largest_modulus(part_bits: PartBits) -> Int {
+  if part_bits < 63 { 1 << part_bits } else { Int.max_value() }
+}
