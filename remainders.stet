@@ -3,6 +3,7 @@
 
 pub module
 
+import ./src/encoded
 import ./src/moduli
 import ./src/range
 import ./src/refusal
@@ -21,6 +22,9 @@ pub type Faults = scheme.Faults
 pub type PartBits = scheme.PartBits
 
 pub type Modulus = moduli.Modulus
+
+// A number as its remainders.
+pub type Encoded = encoded.Encoded
 
 // Why a request was turned down.
 pub type Refusal = refusal.Refusal

@@ -1,10 +1,15 @@
+import ./range { Range }
+
 // Why a request was turned down. None of these says that a number is damaged.
-pub type Refusal = parts_too_narrow
+pub type Refusal = parts_too_narrow | could_overflow(Range) | outside_bounds | needs_part_count(Int)
 
 pub Refusal is Shown {
   fn text(self) -> Text {
     match self {
       :parts_too_narrow => "parts of this width have too few moduli for this range and these faults"
+      :could_overflow(bounds) => "a number in {bounds} could leave the protected range"
+      :outside_bounds => "the value is outside the bounds that were given for it"
+      :needs_part_count(count) => "expected {count} remainders, with none for each that's missing"
     }
   }
 }

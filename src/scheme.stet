@@ -21,6 +21,8 @@ pub type Scheme {
   claim is_basis(@moduli)
   claim is_enough(@moduli, @faults.spares(), @range.high.value() - @range.low.value())
 
+pub Scheme is Equal
+
 // `range` is the protected range. It has to hold every result that you'll work out, and not just
 // the numbers that you encode.
 pub fn Scheme.new(range: Range, part_bits: PartBits, faults: Faults) -> Scheme fails Refusal {
@@ -38,4 +40,9 @@ pub fn Scheme.new(range: Range, part_bits: PartBits, faults: Faults) -> Scheme f
 // A modulus is an Int, so a part of 64 bits or more has room left over.
 fn largest_modulus(part_bits: PartBits) -> Int {
   if part_bits < 63 { 1 << part_bits } else { Int.max_value() }
+}
+
+// Fails unless every number within `bounds` is in the protected range.
+internal fn Scheme.check_protects(self, bounds: Range) fails Refusal {
+  if not @range.covers(bounds) { fail :could_overflow(bounds) }
 }

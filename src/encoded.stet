@@ -1,0 +1,65 @@
+// A number as a list of remainders, with bounds on how large it could be.
+import big { Integer }
+import ./modular
+import ./range { Range }
+import ./refusal { Refusal }
+import ./scheme { Scheme }
+
+pub type Encoded {
+  pub readonly scheme: Scheme,
+  // One for each of the scheme's moduli, or none where that part is missing.
+  pub readonly remainders: List<Int?>,
+  // What's known of the number without decoding it.
+  pub readonly bounds: Range,
+} where remainders.size == scheme.moduli.size
+  // No encoded number could be outside the protected range.
+  claim @scheme.range.covers(@bounds)
+
+// Whether the part at `index` is there, and is what encoding `x` would give.
+pub spec fn Encoded.is_right(self, index: Int, x: Int) -> Bool {
+  @remainders.get(index) is some(some(remainder))
+    and remainder == x.floor_mod(@scheme.moduli[index])
+}
+
+// Encodes a value. `bounds` says how large a number of its kind can be, such as 0 to 100 for a
+// score, and arithmetic works from that. The tighter it is, the more fits in the protected range.
+pub fn Encoded.new(scheme: Scheme, value: Int, bounds: Range) -> Encoded fails Refusal {
+  claim succeeds == (scheme.range.covers(bounds) and bounds.holds(value))
+  claim if succeeds { result.scheme == scheme and result.bounds == bounds }
+  claim if succeeds {
+    every index in 0..scheme.moduli.size { result.is_right(index, value) }
+  }
+
+  Encoded.from_big(scheme, Integer.from_int(value), bounds)
+}
+
+// Encodes a value of any size, as `new` does an Int.
+pub fn Encoded.from_big(scheme: Scheme, value: Integer, bounds: Range) -> Encoded fails Refusal {
+  claim succeeds == (scheme.range.covers(bounds) and bounds.has(value))
+  claim if succeeds { result.scheme == scheme and result.bounds == bounds }
+  claim if succeeds {
+    every index in 0..scheme.moduli.size { result.is_right(index, value.value()) }
+  }
+
+  scheme.check_protects(bounds)
+  if not bounds.has(value) { fail :outside_bounds }
+  remainders = scheme.moduli.map(modulus => some(modular.reduce(value, modulus)))
+  Encoded { scheme, remainders, bounds }
+}
+
+// Takes back remainders that were sent or stored, each in its own place, with none for one that's
+// missing. Any Int is accepted, since one that's too large or negative is just a wrong part.
+//
+// `bounds` is believed. Pass those that the number had, or `scheme.range` if you only want to
+// decode.
+pub fn Encoded.from_remainders(scheme: Scheme, remainders: [Int?], bounds: Range) -> Encoded
+    fails Refusal {
+  claim succeeds == (scheme.range.covers(bounds) and remainders.size == scheme.moduli.size)
+  claim if succeeds {
+    result.scheme == scheme and result.remainders == remainders and result.bounds == bounds
+  }
+
+  scheme.check_protects(bounds)
+  if remainders.size != scheme.moduli.size { fail :needs_part_count(scheme.moduli.size) }
+  Encoded { scheme, remainders, bounds }
+}
