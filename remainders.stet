@@ -26,5 +26,11 @@ pub type Modulus = moduli.Modulus
 // A number as its remainders.
 pub type Encoded = encoded.Encoded
 
+// A number that came back, and which of its parts were missing or wrong.
+pub type Decoded = encoded.Decoded
+
 // Why a request was turned down.
 pub type Refusal = refusal.Refusal
+
+// Why a number couldn't be decoded.
+pub type Damage = encoded.Damage

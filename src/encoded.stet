@@ -1,5 +1,8 @@
 // A number as a list of remainders, with bounds on how large it could be.
+part decoding
+
 import big { Integer }
+import ./congruence { Congruence }
 import ./modular
 import ./range { Range }
 import ./refusal { Refusal }
