@@ -20,17 +20,25 @@ pub fn Encoded.decode(self) -> Decoded fails Damage {
   missing = @find_missing()
   if missing.size > @scheme.faults.missing { fail :too_many_missing }
 
-  var joined = Congruence()
+  // `best_guess` weighs each part by its modulus, so over all the parts, a few large wrong ones
+  // could outweigh more small right ones. But the moduli rise, so the right ones are sure to weigh
+  // enough at the first point where they outnumber the wrong ones by `needed`. That's after
+  // `needed` parts and two more for each wrong one. (Guruswami, Sahai and Sudan, 2000.)
+  needed = @scheme.needed_parts()
+  var joined = Congruence(), joined_count = 0
   for index, part in @remainders {
     remainder = part else continue
     joined = joined.join(remainder, @scheme.moduli[index])
+    joined_count += 1
+    if joined_count < needed or (joined_count - needed) % 2 != 0 { continue }
+
+    value = correction.best_guess(joined, @scheme.range)
+    if not @bounds.has(value) { continue }
+    wrong = @find_wrong(value)
+    if wrong.size <= @scheme.faults.wrong { return Decoded { value, missing, wrong } }
   }
 
-  above_low = joined.remainder.sub(@bounds.low).div_rem_floor(joined.modulus) else never
-  value = @bounds.low.add(above_low.remainder)
-  wrong = @find_wrong(value)
-  if not @bounds.has(value) or wrong.size > @scheme.faults.wrong { fail :too_many_wrong }
-  Decoded { value, missing, wrong }
+  fail :too_many_wrong
 }
 
 fn Encoded.find_missing(self) -> List<Int> {

@@ -3,6 +3,7 @@ part decoding
 
 import big { Integer }
 import ./congruence { Congruence }
+import ./correction
 import ./modular
 import ./range { Range }
 import ./refusal { Refusal }

@@ -42,6 +42,9 @@ fn largest_modulus(part_bits: PartBits) -> Int {
   if part_bits < 63 { 1 << part_bits } else { Int.max_value() }
 }
 
+// How many parts it takes to tell the range's numbers apart. The rest are spares.
+pub fn Scheme.needed_parts(self) -> Int { @moduli.size - @faults.spares() }
+
 // Fails unless every number within `bounds` is in the protected range.
 internal fn Scheme.check_protects(self, bounds: Range) fails Refusal {
   if not @range.covers(bounds) { fail :could_overflow(bounds) }
