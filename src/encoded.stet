@@ -1,11 +1,11 @@
 // A number as a list of remainders, with bounds on how large it could be.
-part decoding
+part arithmetic, decoding
 
 import big { Integer }
 import ./congruence { Congruence }
 import ./correction
 import ./modular
-import ./range { Range }
+import ./range { Operation, Range, exact }
 import ./refusal { Refusal }
 import ./scheme { Scheme }
 
@@ -18,6 +18,8 @@ pub type Encoded {
 } where remainders.size == scheme.moduli.size
   // No encoded number could be outside the protected range.
   claim @scheme.range.covers(@bounds)
+
+pub spec fn Encoded.is_missing(self, index: Int) -> Bool { @remainders.get(index) is some(none) }
 
 // Whether the part at `index` is there, and is what encoding `x` would give.
 pub spec fn Encoded.is_right(self, index: Int, x: Int) -> Bool {

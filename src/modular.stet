@@ -1,5 +1,6 @@
 // Arithmetic by one modulus.
 import big { Integer }
+import ./divisibility
 import ./moduli { Modulus }
 import ./range { Operation, exact }
 
@@ -39,4 +40,47 @@ pub fn apply(operation: Operation, a: Int, b: Int, modulus: Modulus) -> Int {
   }
 
   Int(wide % modulus).floor_mod(modulus)
+}
+
+// Whether the remainder of the operation's result can be worked out from its operands' remainders.
+pub spec fn keeps_remainders(operation: Operation, modulus: Modulus) -> Bool {
+  every x: Integer {
+    every y: Integer {
+      exact(operation, x.value().floor_mod(modulus), y.value().floor_mod(modulus))
+          .floor_mod(modulus)
+        == exact(operation, x.value(), y.value()).floor_mod(modulus)
+    }
+  }
+}
+
+pub proof fn operations_keep_remainders(operation: Operation, modulus: Modulus) {
+  claim keeps_remainders(operation, modulus)
+
+  prove every x: Integer {
+    every y: Integer {
+      exact(operation, x.value().floor_mod(modulus), y.value().floor_mod(modulus))
+          .floor_mod(modulus)
+        == exact(operation, x.value(), y.value()).floor_mod(modulus)
+    }
+  } by {
+    remainder_of_result(operation, x.value(), y.value(), modulus)
+  }
+}
+
+proof fn remainder_of_result(operation: Operation, x: Int, y: Int, modulus: Int) {
+  require modulus > 0
+
+  spec a = x.floor_mod(modulus)
+  spec b = y.floor_mod(modulus)
+  claim exact(operation, a, b).floor_mod(modulus) == exact(operation, x, y).floor_mod(modulus)
+
+  divisibility.remainder_is_congruent(x, modulus)
+  divisibility.remainder_is_congruent(y, modulus)
+  match operation {
+    :add => divisibility.combination(modulus, x - a, 1, y - b, 1, x + y - (a + b))
+    :sub => divisibility.combination(modulus, x - a, 1, y - b, -1, x - y - (a - b))
+    :mul => divisibility.combination(modulus, x - a, y, y - b, a, x * y - a * b)
+  }
+
+  divisibility.same_remainder(exact(operation, x, y), exact(operation, a, b), modulus)
 }

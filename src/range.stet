@@ -57,18 +57,27 @@ pub spec fn is_reached(operation: Operation, a: Range, b: Range, target: Int) ->
     or target == exact(operation, a.high.value(), b.high.value())
 }
 
-// Returns the smallest range that has the operation's result for all members of `a` and `b`.
-pub fn reach(operation: Operation, a: Range, b: Range) -> Range {
-  claim every x: Integer {
+// Whether this range has the operation's result for all members of `a` and `b`.
+internal spec fn Range.holds_results(self, operation: Operation, a: Range, b: Range) -> Bool {
+  every x: Integer {
     every y: Integer {
       if a.holds(x.value()) and b.holds(y.value()) {
-        result.holds(exact(operation, x.value(), y.value()))
+        @holds(exact(operation, x.value(), y.value()))
       }
     }
   }
+}
 
-  claim is_reached(operation, a, b, result.low.value())
-  claim is_reached(operation, a, b, result.high.value())
+// Whether it's the smallest range that does.
+internal spec fn Range.is_reach(self, operation: Operation, a: Range, b: Range) -> Bool {
+  @holds_results(operation, a, b)
+    and is_reached(operation, a, b, @low.value())
+    and is_reached(operation, a, b, @high.value())
+}
+
+// Returns the smallest range that has the operation's result for all members of `a` and `b`.
+pub fn reach(operation: Operation, a: Range, b: Range) -> Range {
+  claim result.is_reach(operation, a, b)
 
   match operation {
     :add => Range { low: a.low.add(b.low), high: a.high.add(b.high) }

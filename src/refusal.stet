@@ -1,7 +1,12 @@
 import ./range { Range }
 
 // Why a request was turned down. None of these says that a number is damaged.
-pub type Refusal = parts_too_narrow | could_overflow(Range) | outside_bounds | needs_part_count(Int)
+pub type Refusal =
+  | parts_too_narrow
+  | could_overflow(Range)
+  | outside_bounds
+  | needs_part_count(Int)
+  | different_schemes
 
 pub Refusal is Shown {
   fn text(self) -> Text {
@@ -10,6 +15,7 @@ pub Refusal is Shown {
       :could_overflow(bounds) => "a number in {bounds} could leave the protected range"
       :outside_bounds => "the value is outside the bounds that were given for it"
       :needs_part_count(count) => "expected {count} remainders, with none for each that's missing"
+      :different_schemes => "numbers or parts of different schemes can't be combined"
     }
   }
 }

@@ -1,6 +1,6 @@
 // Turns a range, a part width and the faults to tolerate into moduli.
 import ./moduli { Modulus, is_basis, is_enough, pick }
-import ./range { Range }
+import ./range { Operation, Range, reach }
 import ./refusal { Refusal }
 
 // How many of a number's parts may be missing, and how many others may be wrong at the same time.
@@ -48,4 +48,15 @@ pub fn Scheme.needed_parts(self) -> Int { @moduli.size - @faults.spares() }
 // Fails unless every number within `bounds` is in the protected range.
 internal fn Scheme.check_protects(self, bounds: Range) fails Refusal {
   if not @range.covers(bounds) { fail :could_overflow(bounds) }
+}
+
+// Returns the bounds of an operation's result, or fails if it could leave the protected range.
+internal fn Scheme.bounds_after(self, operation: Operation, a: Range, b: Range) -> Range
+    fails Refusal {
+  claim succeeds == @range.holds_results(operation, a, b)
+  claim if succeeds { result.is_reach(operation, a, b) and @range.covers(result) }
+
+  bounds = reach(operation, a, b)
+  @check_protects(bounds)
+  bounds
 }
