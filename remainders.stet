@@ -5,6 +5,7 @@ pub module
 
 import ./src/encoded
 import ./src/moduli
+import ./src/parts
 import ./src/range
 import ./src/refusal
 import ./src/scheme
@@ -25,6 +26,9 @@ pub type Modulus = moduli.Modulus
 
 // A number as its remainders.
 pub type Encoded = encoded.Encoded
+
+// One remainder of a number, which can be worked on by itself.
+pub type Part = parts.Part
 
 // A number that came back, and which of its parts were missing or wrong.
 pub type Decoded = encoded.Decoded

@@ -1,11 +1,5 @@
 import ./scheme { Faults }
 
-fn with_part(number: Encoded, index: Int, part: Int?) -> Encoded {
-  var remainders = copy number.remainders
-  remainders[index] = part
-  Encoded.from_remainders(number.scheme, remainders, number.bounds)
-}
-
 test "an operation is judged by the bounds, and may go right up to the range's ends" {
   scheme = byte_scheme()
   low = Encoded(scheme, -1000, Range(-1000, 1000))

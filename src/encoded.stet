@@ -1,11 +1,12 @@
 // A number as a list of remainders, with bounds on how large it could be.
-part arithmetic, decoding
+part arithmetic, decoding, splitting
 
 import big { Integer }
 import ./congruence { Congruence }
 import ./correction
 import ./modular
-import ./range { Operation, Range, exact }
+import ./parts { Part }
+import ./range { Operation, Range, exact, hull }
 import ./refusal { Refusal }
 import ./scheme { Scheme }
 

@@ -5,6 +5,12 @@ fn byte_scheme() -> Scheme {
   Scheme(Range(-1_000_000, 1_000_000), 8, Faults { missing: 1, wrong: 1 })
 }
 
+fn with_part(number: Encoded, index: Int, part: Int?) -> Encoded {
+  var remainders = copy number.remainders
+  remainders[index] = part
+  Encoded.from_remainders(number.scheme, remainders, number.bounds)
+}
+
 test "a number is encoded as its remainders, which are never negative" {
   expect Encoded(byte_scheme(), 1000, Range(0, 1000)).remainders == [36, 12, 247, 241, 235, 232]
   expect Encoded(byte_scheme(), -1, Range(-1, 1)).remainders == [240, 246, 250, 252, 254, 255]

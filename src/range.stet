@@ -100,9 +100,9 @@ pub fn reach(operation: Operation, a: Range, b: Range) -> Range {
 }
 
 // Returns the smallest range that covers both.
-pub fn hull(a: Range, b: Range) -> Range {
-  claim result.low.value() == min(a.low.value(), b.low.value())
-  claim result.high.value() == max(a.high.value(), b.high.value())
+pub fn hull(take a: Range, b: Range) -> Range {
+  claim result.low.value() == min((old a).low.value(), b.low.value())
+  claim result.high.value() == max((old a).high.value(), b.high.value())
 
   Range {
     low: if a.low.compare(b.low) <= 0 { a.low } else { b.low },

@@ -7,6 +7,9 @@ pub type Refusal =
   | outside_bounds
   | needs_part_count(Int)
   | different_schemes
+  | different_parts
+  | no_such_part(Int)
+  | conflicting_parts(Int)
 
 pub Refusal is Shown {
   fn text(self) -> Text {
@@ -16,6 +19,9 @@ pub Refusal is Shown {
       :outside_bounds => "the value is outside the bounds that were given for it"
       :needs_part_count(count) => "expected {count} remainders, with none for each that's missing"
       :different_schemes => "numbers or parts of different schemes can't be combined"
+      :different_parts => "parts in different positions can't be combined"
+      :no_such_part(index) => "the scheme has no part {index}"
+      :conflicting_parts(index) => "part {index} was given twice, with different remainders"
     }
   }
 }

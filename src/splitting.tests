@@ -1,0 +1,28 @@
+import ./scheme { Faults }
+
+test "parts can arrive in any order, twice or not at all" {
+  number = Encoded(byte_scheme(), 1000, Range(0, 5000))
+  parts = number.parts()
+  gathered = Encoded.from_parts(byte_scheme(), [5, 0, 3, 3, 1, 4].map(index => parts[index]))
+  expect gathered == with_part(number, 2, none)
+  expect gathered.parts().map(part => part.index) == [0, 1, 3, 4, 5]
+}
+
+test "a holder that skipped a sum is named, and its narrow bounds aren't believed" {
+  nine = Encoded(byte_scheme(), 9, Range(0, 9))
+  lazy = each(0..6)
+  var parts = nine.add(nine).parts()
+  parts[lazy] = nine.parts()[lazy]
+  sum = Encoded.from_parts(byte_scheme(), parts)
+  expect sum.bounds == Range(0, 18)
+  expect sum.decode() == Decoded { value: Integer.from_int(18), missing: [], wrong: [lazy] }
+}
+
+test "parts of two numbers, or of another scheme, aren't gathered" {
+  scheme = byte_scheme()
+  mixed = Encoded(scheme, 1, scheme.range).parts() + Encoded(scheme, 2, scheme.range).parts()
+  expect Encoded.from_parts(scheme, mixed) fails :conflicting_parts(0)
+  expect Encoded.from_parts(Scheme(scheme.range, 8, Faults {}), mixed) fails :different_schemes
+}
+
+expect Encoded.from_parts(byte_scheme(), []).decode() fails :too_many_missing
