@@ -16,7 +16,35 @@ pub Damage is Shown {
   }
 }
 
+// Whether the part at `index` is there, and isn't what encoding `x` would give.
+pub spec fn Encoded.is_wrong(self, index: Int, x: Int) -> Bool {
+  not @is_missing(index) and not @is_right(index, x)
+}
+
+pub spec fn Encoded.missing_parts(self) -> [Int] {
+  range_list(0, @remainders.size).filter(index => @is_missing(index))
+}
+
+pub spec fn Encoded.wrong_parts(self, x: Int) -> [Int] {
+  range_list(0, @remainders.size).filter(index => @is_wrong(index, x))
+}
+
+// Whether these are the parts of `x`, with no more missing or wrong than the scheme promises.
+pub spec fn Encoded.stands_for(self, x: Int) -> Bool {
+  @bounds.holds(x)
+    and @missing_parts().size <= @scheme.faults.missing
+    and @wrong_parts(x).size <= @scheme.faults.wrong
+}
+
+// Returns the number, and names its missing and wrong parts. It fails if no number within the
+// bounds could have come to these parts by the faults that the scheme tolerates.
 pub fn Encoded.decode(self) -> Decoded fails Damage {
+  // An answer never takes more damage than promised to explain, and just its faults are named.
+  claim if succeeds { @stands_for(result.value.value()) }
+  claim if succeeds { result.missing == @missing_parts() }
+  claim if succeeds { result.wrong == @wrong_parts(result.value.value()) }
+  claim (fails :too_many_missing) == (@missing_parts().size > @scheme.faults.missing)
+
   missing = @find_missing()
   if missing.size > @scheme.faults.missing { fail :too_many_missing }
 
@@ -42,6 +70,8 @@ pub fn Encoded.decode(self) -> Decoded fails Damage {
 }
 
 fn Encoded.find_missing(self) -> List<Int> {
+  claim result == @missing_parts()
+
   var missing = List<Int>()
   for index, part in @remainders {
     if part is none { missing.push(index) }
@@ -51,6 +81,8 @@ fn Encoded.find_missing(self) -> List<Int> {
 }
 
 fn Encoded.find_wrong(self, value: Integer) -> List<Int> {
+  claim result == @wrong_parts(value.value())
+
   var wrong = List<Int>()
   for index, part in @remainders {
     remainder = part else continue
