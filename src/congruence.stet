@@ -2,6 +2,8 @@
 import big { Integer }
 import ./modular
 import ./moduli { Modulus }
+import ./theory/coprime { are_coprime }
+import ./theory/divisibility { combination, divides, remainder_is_congruent }
 
 // Says that a number leaves this remainder by this modulus.
 pub data Congruence { remainder: Integer, modulus: Integer }
@@ -14,12 +16,70 @@ pub fn Congruence.new() -> Congruence {
 // Returns the congruence of the numbers that meet this one, and also leave `remainder` by
 // `modulus`.
 pub fn Congruence.join(self, remainder: Int, modulus: Modulus) -> Congruence {
+  spec old_modulus = @modulus.value()
+
+  claim result.modulus.value() == old_modulus * modulus
+  claim if are_coprime(old_modulus, modulus) { result.implies(remainder, modulus) }
+  claim every other: Modulus {
+    every other_remainder: Int {
+      if @implies(other_remainder, other) { result.implies(other_remainder, other) }
+    }
+  }
+
   // A step of the old modulus keeps the old remainder, so take as many as will close the gap.
   gap = modular.apply(:sub, remainder, modular.reduce(@remainder, modulus), modulus)
-  step = modular.reduce(@modulus, modulus)
-  steps = modular.apply(:mul, gap, modular.inverse(step, modulus), modulus)
-  Congruence {
+  inverse = modular.inverse(@modulus, modulus)
+  steps = modular.apply(:mul, gap, inverse, modulus)
+  joined = Congruence {
     remainder: @remainder.add(@modulus.mul_int(steps)),
     modulus: @modulus.mul_int(modulus),
+  }
+
+  proof steps_close_gap(@remainder.value(), remainder, old_modulus, inverse, modulus)
+  proof divisibility.multiple(modulus, old_modulus, joined.modulus.value())
+  proof steps_keep_remainders(self, joined, steps, modulus)
+  joined
+}
+
+// Whether every number that meets this congruence leaves `remainder` by `modulus`.
+pub spec fn Congruence.implies(self, remainder: Int, modulus: Int) -> Bool {
+  divides(modulus, @modulus.value()) and divides(modulus, @remainder.value() - remainder)
+}
+
+proof fn steps_close_gap(from: Int, to: Int, step: Int, inverse: Int, modulus: Int) {
+  require modulus > 0
+
+  spec start = from.floor_mod(modulus)
+  spec gap = (to - start).floor_mod(modulus)
+  spec steps = (gap * inverse).floor_mod(modulus)
+  claim if divides(modulus, 1 - inverse * step) { divides(modulus, from + step * steps - to) }
+
+  if not divides(modulus, 1 - inverse * step) { return }
+  remainder_is_congruent(from, modulus)
+  remainder_is_congruent(to - start, modulus)
+  remainder_is_congruent(gap * inverse, modulus)
+  combination(modulus, from - start, 1, to - start - gap, -1, from + gap - to)
+  combination(modulus, 1 - inverse * step, gap, gap * inverse - steps, step, gap - step * steps)
+  combination(modulus, from + gap - to, 1, gap - step * steps, -1, from + step * steps - to)
+}
+
+proof fn steps_keep_remainders(before: Congruence, after: Congruence, steps: Int, modulus: Int) {
+  require after.remainder.value() == before.remainder.value() + before.modulus.value() * steps
+  require after.modulus.value() == before.modulus.value() * modulus
+  claim every other: Modulus {
+    every remainder: Int {
+      if before.implies(remainder, other) { after.implies(remainder, other) }
+    }
+  } by {
+    step = before.modulus.value()
+    combination(other, step, modulus, step, 0, after.modulus.value())
+    combination(
+      other,
+      before.remainder.value() - remainder,
+      1,
+      step,
+      steps,
+      after.remainder.value() - remainder,
+    )
   }
 }

@@ -1,6 +1,8 @@
 // Arithmetic by one modulus.
 import big { Integer }
-import ./divisibility
+import ./theory/coprime { are_coprime, bezout }
+import ./theory/divisibility { divides }
+import ./theory/euclid { Rows }
 import ./moduli { Modulus }
 import ./range { Operation, exact }
 
@@ -12,21 +14,35 @@ pub fn reduce(value: Integer, modulus: Modulus) -> Int {
   division.remainder.to_int() else never
 }
 
-// Returns the number that gives 1 when it's multiplied by `n`, by Euclid's algorithm. `n` mustn't
-// share a factor with the modulus.
-pub fn inverse(n: Int, modulus: Modulus) -> Int {
-  require 0 <= n < modulus
+// Returns the number that leaves a remainder of 1 when it's multiplied by `n`, by Euclid's
+// algorithm. There's only such a number if `n` shares no factor with the modulus.
+pub fn inverse(n: Integer, modulus: Modulus) -> Int {
+  claim if are_coprime(n.value(), modulus) { divides(modulus, 1 - result * n.value()) }
 
   // Each of the two remainders is its multiplier times `n`, give or take the modulus.
   var previous: Int = modulus, previous_multiplier: i128 = 0
-  var current = n, multiplier: i128 = 1
+  var current = reduce(n, modulus), multiplier: i128 = 1
+  proof euclid.at_start(n.value(), modulus)
+  prove if are_coprime(n.value(), modulus) { bezout(previous, current).divisor == 1 } by {
+    coprime.are_positive(n.value(), modulus)
+    coprime.multiples_add_up_to_one(n.value(), modulus)
+    prove current == n.value() % modulus
+  }
+
   while current > 0 {
+    spec rows = Rows { previous, previous_multiplier, current, multiplier }
+
+    invariant rows.are_for(n.value(), modulus)
+    invariant -modulus <= previous_multiplier <= modulus and -modulus <= multiplier <= modulus
+    invariant if are_coprime(n.value(), modulus) { bezout(previous, current).divisor == 1 }
+
     quotient = previous / current
+    proof euclid.after_step(rows, quotient, n.value(), modulus)
     (previous, current) = (current, previous % current)
     (previous_multiplier, multiplier) = (multiplier, previous_multiplier - quotient * multiplier)
   }
 
-  Int(previous_multiplier).floor_mod(modulus)
+  Int(previous_multiplier)
 }
 
 // Returns the remainder of the operation's result.

@@ -4,5 +4,7 @@ expect apply(:mul, Int.min_value(), Int.min_value(), Int.max_value()) == 1
 
 test "a number times its inverse is 1" (any_int: Int, modulus: Modulus) {
   n = any_int.floor_mod(modulus)
-  if n.gcd(modulus) == 1 { expect i128(n) * inverse(n, modulus) % modulus == 1 }
+  if n.gcd(modulus) == 1 {
+    expect i128(n) * inverse(Integer.from_int(n), modulus).floor_mod(modulus) % modulus == 1
+  }
 }

@@ -1,13 +1,8 @@
 // Picks moduli with no common factors.
 import big { Integer }
+import ./theory/coprime { are_coprime }
 
 pub type Modulus = Int where it >= 2
-
-// Whether two positive numbers have no common factor.
-pub spec fn are_coprime(a: Int, b: Int) -> Bool {
-  opaque
-  a > 0 and b > 0 and every factor in 2..=min(a, b) { a % factor != 0 or b % factor != 0 }
-}
 
 // Whether the moduli are in rising order, and no two have a common factor.
 pub spec fn is_basis(moduli: [Modulus]) -> Bool {
