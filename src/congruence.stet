@@ -6,7 +6,8 @@ import ./theory/coprime { are_coprime }
 import ./theory/divisibility { combination, divides, remainder_is_congruent }
 
 // Says that a number leaves this remainder by this modulus.
-pub data Congruence { remainder: Integer, modulus: Integer }
+pub type Congruence { pub readonly remainder: Integer, pub readonly modulus: Integer }
+  claim @modulus.value() >= 1
 
 // Returns the congruence that every number meets.
 pub fn Congruence.new() -> Congruence {
