@@ -1,5 +1,5 @@
 // A number as a list of remainders, with bounds on how large it could be.
-part arithmetic, decoding, splitting
+part arithmetic, decoding, decoding_proof, splitting
 
 import big { Integer }
 import ./congruence { Congruence }
@@ -9,6 +9,8 @@ import ./parts { Part }
 import ./range { Operation, Range, exact, hull }
 import ./refusal { Refusal }
 import ./scheme { Scheme }
+import ./theory/divisibility { divides }
+import ./theory/votes { Vote, weight }
 
 pub type Encoded {
   pub readonly scheme: Scheme,
