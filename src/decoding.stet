@@ -39,6 +39,11 @@ pub spec fn Encoded.stands_for(self, x: Int) -> Bool {
 // Returns the number, and names its missing and wrong parts. It fails if no number within the
 // bounds could have come to these parts by the faults that the scheme tolerates.
 pub fn Encoded.decode(self) -> Decoded fails Damage {
+  // With no more faults than promised, the exact number comes back.
+  claim every x: Integer {
+    if @stands_for(x.value()) { succeeds and result.value.value() == x.value() }
+  }
+
   // An answer never takes more damage than promised to explain, and just its faults are named.
   claim if succeeds { @stands_for(result.value.value()) }
   claim if succeeds { result.missing == @missing_parts() }
@@ -54,16 +59,47 @@ pub fn Encoded.decode(self) -> Decoded fails Damage {
   // `needed` parts and two more for each wrong one. (Guruswami, Sahai and Sudan, 2000.)
   needed = @scheme.needed_parts()
   var joined = Congruence(), joined_count = 0
+  prove every x: Integer {
+    end = @sure_point(x.value())
+    if @stands_for(x.value()) { 0 < end <= @remainders.size and not @is_missing(end - 1) }
+  } by {
+    if @stands_for(x.value()) { sure_point_is_decisive(self, x.value()) }
+  }
+
   for index, part in @remainders {
+    invariant @has_joined(joined, joined_count, index)
+    invariant every x: Integer {
+      if @stands_for(x.value()) { index < @sure_point(x.value()) }
+    }
+
     remainder = part else continue
+    proof next_modulus_is_coprime(self, index, index)
     joined = joined.join(remainder, @scheme.moduli[index])
     joined_count += 1
-    if joined_count < needed or (joined_count - needed) % 2 != 0 { continue }
+    prove @has_joined(joined, joined_count, index + 1)
+    prove every x: Integer {
+      if @stands_for(x.value()) and @sure_point(x.value()) == index + 1 {
+        joined_count >= needed
+          and (joined_count - needed) % 2 == 0
+          and correction.can_find(@origin(x.value(), index + 1), joined, @scheme.range)
+      }
+    } by {
+      found_at_sure_point(self, x.value(), joined, joined_count, index + 1)
+    }
 
+    if joined_count < needed or (joined_count - needed) % 2 != 0 { continue }
     value = correction.best_guess(joined, @scheme.range)
     if not @bounds.has(value) { continue }
     wrong = @find_wrong(value)
-    if wrong.size <= @scheme.faults.wrong { return Decoded { value, missing, wrong } }
+    if wrong.size > @scheme.faults.wrong { continue }
+
+    prove every x: Integer {
+      if @stands_for(x.value()) { x.value() == value.value() }
+    } by {
+      answer_is_unique(self, x.value(), value.value())
+    }
+
+    return Decoded { value, missing, wrong }
   }
 
   fail :too_many_wrong

@@ -64,3 +64,109 @@ proof fn counts_match_faults(number: Encoded, x: Int, end: Int) {
 
   if end > 0 { counts_match_faults(number, x, end - 1) }
 }
+
+// Whether `joined` has been made from just the parts before `end`, and `count` is how many they
+// are.
+spec fn Encoded.has_joined(self, joined: Congruence, count: Int, end: Int) -> Bool {
+  opaque
+
+  0 <= end <= @remainders.size
+    and count == end - @count(:missing, 0, end)
+    and joined.modulus.value() == @present_weight(end)
+    and every index in 0..end {
+      if @remainders[index] is some(remainder) { joined.implies(remainder, @scheme.moduli[index]) }
+    }
+}
+
+// The product of the moduli of the parts before `end` that aren't missing.
+spec fn Encoded.present_weight(self, end: Int) -> Int {
+  if end <= 0 or end > @remainders.size { return 1 }
+  earlier = @present_weight(end - 1)
+  if @is_missing(end - 1) { earlier } else { earlier * @scheme.moduli[end - 1] }
+}
+
+// How far decoding has to go through the parts to be sure of finding `x`.
+spec fn Encoded.sure_point(self, x: Int) -> Int {
+  votes.decisive_point(@votes_on(x), @scheme.needed_parts(), 0)
+}
+
+proof fn next_modulus_is_coprime(number: Encoded, end: Int, next: Int) {
+  require 0 <= end <= next < number.remainders.size
+  claim are_coprime(number.present_weight(end), number.scheme.moduli[next])
+
+  moduli = number.scheme.moduli
+  if end > 0 {
+    next_modulus_is_coprime(number, end - 1, next)
+    coprime.product_is_coprime(number.present_weight(end - 1), moduli[end - 1], moduli[next])
+  }
+}
+
+proof fn present_parts_are_right_or_wrong(number: Encoded, x: Int, end: Int) {
+  require 0 <= end <= number.remainders.size
+
+  spec right = weight(number.scheme.moduli, number.votes_on(x), :right, end)
+  spec wrong = weight(number.scheme.moduli, number.votes_on(x), :wrong, end)
+  claim number.present_weight(end) == right * wrong
+  claim number.count(:missing, 0, end) == number.count(:missing, x, end)
+
+  if end > 0 { present_parts_are_right_or_wrong(number, x, end - 1) }
+}
+
+// The sure point comes just after a part that's there, and the right parts weigh enough by then.
+proof fn sure_point_is_decisive(number: Encoded, x: Int) {
+  require number.stands_for(x)
+
+  spec needed = number.scheme.needed_parts()
+  spec capacity = product(number.scheme.moduli[..needed])
+  spec end = number.sure_point(x)
+  claim 0 < end <= number.remainders.size and not number.is_missing(end - 1)
+  claim votes.is_decisive(number.scheme.moduli, number.votes_on(x), needed, capacity, end)
+
+  counts_match_faults(number, x, number.remainders.size)
+  votes.right_votes_win(number.scheme.moduli, number.votes_on(x), needed)
+}
+
+spec fn Encoded.origin(self, x: Int, end: Int) -> Origin {
+  Origin {
+    value: x,
+    right: weight(@scheme.moduli, @votes_on(x), :right, end),
+    wrong: weight(@scheme.moduli, @votes_on(x), :wrong, end),
+  }
+}
+
+// Decoding makes a guess at the sure point, and has all that it takes to guess right.
+proof fn found_at_sure_point(number: Encoded, x: Int, joined: Congruence, count: Int, end: Int) {
+  require number.stands_for(x), number.has_joined(joined, count, end), end == number.sure_point(x)
+
+  spec extra = count - number.scheme.needed_parts()
+  claim extra >= 0 and extra % 2 == 0
+  claim correction.can_find(number.origin(x, end), joined, number.scheme.range)
+
+  moduli = number.scheme.moduli
+  gap = joined.remainder.value() - x
+  sure_point_is_decisive(number, x)
+  counts_match_faults(number, x, end)
+  present_parts_are_right_or_wrong(number, x, end)
+  prove every index in 0..end {
+    if number.votes_on(x)[index] is :right { divides(moduli[index], gap) }
+  } by {
+    remainder = x.floor_mod(moduli[index])
+    divisibility.remainder_is_congruent(x, moduli[index])
+    divisibility.combination(
+      moduli[index],
+      joined.remainder.value() - remainder,
+      1,
+      x - remainder,
+      -1,
+      gap,
+    )
+  }
+
+  votes.weight_divides(moduli, number.votes_on(x), end, gap)
+  span = number.scheme.range.high.value() - number.scheme.range.low.value()
+  mul_monotonic(
+    span + 1,
+    product(moduli[..number.scheme.needed_parts()]),
+    number.origin(x, end).wrong,
+  )
+}

@@ -5,11 +5,14 @@ import big { Integer }
 import ./congruence { Congruence }
 import ./correction
 import ./modular
+import ./moduli { product }
 import ./parts { Part }
 import ./range { Operation, Range, exact, hull }
 import ./refusal { Refusal }
 import ./scheme { Scheme }
+import ./theory/coprime { are_coprime }
 import ./theory/divisibility { divides }
+import ./theory/euclid { Origin }
 import ./theory/votes { Vote, weight }
 
 pub type Encoded {
