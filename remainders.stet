@@ -3,6 +3,8 @@
 
 pub module
 
+must only panic explicitly
+
 import ./src/encoded
 import ./src/moduli
 import ./src/parts

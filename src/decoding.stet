@@ -44,6 +44,10 @@ pub fn Encoded.decode(self) -> Decoded fails Damage {
     if @stands_for(x.value()) { succeeds and result.value.value() == x.value() }
   }
 
+  // No damage can make it hang or crash. Only the big integer library recurses.
+  claim terminates
+  claim never panics except ["deep recursion"]
+
   // An answer never takes more damage than promised to explain, and just its faults are named.
   claim if succeeds { @stands_for(result.value.value()) }
   claim if succeeds { result.missing == @missing_parts() }

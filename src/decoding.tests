@@ -109,7 +109,7 @@ test "damage of any size decodes as it does by trying each number" (
 test "a wide number survives all the damage that was promised" (seed: u64, bytes: [u8; 12]) {
   var rng = random.new(seed)
   limit = Integer.from_int(1).shl(95)
-  range = Range { low: limit.neg(), high: limit }
+  range = Range.from_big(limit.neg(), limit)
   faults = Faults { missing: rng.below(5), wrong: rng.below(7) }
   scheme = Scheme(range, 8 + rng.below(57), faults)
   value = [Integer.from_signed_bytes(bytes), range.low, range.high][rng.below(3)]

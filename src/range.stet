@@ -1,5 +1,6 @@
 // Ranges of integers, and how far arithmetic on their members can reach.
 import big { Integer }
+import ./refusal { Refusal }
 
 pub type Operation = add | sub | mul
 
@@ -13,7 +14,10 @@ pub spec fn exact(operation: Operation, x: Int, y: Int) -> Int {
 }
 
 // The integers from `low` to `high`, including both. It's never empty.
-pub data Range { low: Integer, high: Integer } where low.compare(high) <= 0
+pub type Range { pub readonly low: Integer, pub readonly high: Integer }
+  claim @low.value() <= @high.value()
+
+pub Range is Equal
 
 pub Range is Shown {
   fn text(self) -> Text { "{@low}..={@high}" }
@@ -21,12 +25,20 @@ pub Range is Shown {
 
 pub spec fn Range.holds(self, x: Int) -> Bool { @low.value() <= x <= @high.value() }
 
-// For ends that don't fit an Int, write `Range { low, high }`.
-pub fn Range.new(low: Int, high: Int) -> Range {
-  require low <= high
-  claim result.low.value() == low and result.high.value() == high
+pub fn Range.new(low: Int, high: Int) -> Range fails Refusal {
+  claim succeeds == (low <= high)
+  claim if succeeds { result.low.value() == low and result.high.value() == high }
 
-  Range { low: Integer.from_int(low), high: Integer.from_int(high) }
+  Range.from_big(Integer.from_int(low), Integer.from_int(high))
+}
+
+// Makes a range whose ends can be of any size.
+pub fn Range.from_big(take low: Integer, take high: Integer) -> Range fails Refusal {
+  claim succeeds == ((old low).value() <= (old high).value())
+  claim if succeeds { result.low == old low and result.high == old high }
+
+  if low.compare(high) > 0 { fail :empty_range }
+  Range { low, high }
 }
 
 pub fn Range.has(self, value: Integer) -> Bool {

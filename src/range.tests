@@ -1,4 +1,5 @@
 expect "{Range(-3, 12)}" == "-3..=12"
+expect Range(1, 0) fails :empty_range
 expect reach(:mul, Range(-3, 2), Range(-5, 4)) == Range(-12, 15)
 expect Range(0, 9).covers(Range(0, 9))
 expect not Range(0, 9).covers(Range(-1, 9)) and not Range(0, 9).covers(Range(0, 10))

@@ -3,6 +3,7 @@ import ./range { Range }
 // Why a request was turned down. None of these says that a number is damaged.
 pub type Refusal =
   | parts_too_narrow
+  | empty_range
   | could_overflow(Range)
   | outside_bounds
   | needs_part_count(Int)
@@ -15,6 +16,7 @@ pub Refusal is Shown {
   fn text(self) -> Text {
     match self {
       :parts_too_narrow => "parts of this width have too few moduli for this range and these faults"
+      :empty_range => "the low end of a range can't be above its high end"
       :could_overflow(bounds) => "a number in {bounds} could leave the protected range"
       :outside_bounds => "the value is outside the bounds that were given for it"
       :needs_part_count(count) => "expected {count} remainders, with none for each that's missing"
