@@ -11,3 +11,12 @@
 4. An operation whose result could leave the protected range is refused, so overflow is never mistaken for damage. One whose result couldn't is never refused for its size.
 5. The moduli have no common factors, and each remainder fits the width that I asked for.
 6. Decoding never gives me a number that would take more damage than promised to explain.
+
+## Other rules
+- The choice of moduli never changes, since stored parts depend on it. They're taken from the largest that fits downward, and from prime powers alone if that runs out. They're listed in rising order.
+- The moduli depend only on the range's size, the width and the number of spares. So parts can be read under another scheme that divides the same spares differently between missing and wrong ones.
+- A modulus is an Int, so a width above 63 bits gets the moduli of 63.
+- A remainder that's negative, or isn't below its modulus, is a wrong part and not a refusal. Arithmetic reduces it.
+- A part that's missing from either operand is missing from the result, even in a product with 0.
+- Operands' bounds are taken as unrelated, so `x.sub(x)` doesn't have the bounds 0 to 0.
+- Gathering accepts a part twice, but refuses two different remainders for one position. The gathered bounds cover those of every part.
