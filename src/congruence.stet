@@ -3,7 +3,7 @@ import big { Integer }
 import ./modular
 import ./moduli { Modulus }
 import ./theory/coprime { are_coprime }
-import ./theory/divisibility { combination, divides, remainder_is_congruent }
+import ./theory/divisibility { divides }
 
 // Says that a number leaves this remainder by this modulus.
 pub type Congruence { pub readonly remainder: Integer, pub readonly modulus: Integer }
@@ -54,14 +54,6 @@ proof fn steps_close_gap(from: Int, to: Int, step: Int, inverse: Int, modulus: I
   spec gap = (to - start).floor_mod(modulus)
   spec steps = (gap * inverse).floor_mod(modulus)
   claim if divides(modulus, 1 - inverse * step) { divides(modulus, from + step * steps - to) }
-
-  if not divides(modulus, 1 - inverse * step) { return }
-  remainder_is_congruent(from, modulus)
-  remainder_is_congruent(to - start, modulus)
-  remainder_is_congruent(gap * inverse, modulus)
-  combination(modulus, from - start, 1, to - start - gap, -1, from + gap - to)
-  combination(modulus, 1 - inverse * step, gap, gap * inverse - steps, step, gap - step * steps)
-  combination(modulus, from + gap - to, 1, gap - step * steps, -1, from + step * steps - to)
 }
 
 proof fn steps_keep_remainders(before: Congruence, after: Congruence, steps: Int, modulus: Int) {
@@ -71,16 +63,5 @@ proof fn steps_keep_remainders(before: Congruence, after: Congruence, steps: Int
     every remainder: Int {
       if before.implies(remainder, other) { after.implies(remainder, other) }
     }
-  } by {
-    step = before.modulus.value()
-    combination(other, step, modulus, step, 0, after.modulus.value())
-    combination(
-      other,
-      before.remainder.value() - remainder,
-      1,
-      step,
-      steps,
-      after.remainder.value() - remainder,
-    )
   }
 }

@@ -55,11 +55,12 @@ fn near_zero(remainder: Integer, modulus: Integer, radius: Integer) -> Integer {
 
   var previous = Row { value: modulus, multiplier: Integer.from_int(0) }
   var current = Row { value: divide(remainder, modulus).remainder, multiplier: Integer.from_int(1) }
-  proof euclid.at_start(remainder.value(), modulus.value())
   while current.value.compare(radius.mul(current.multiplier.abs())) > 0 {
     spec rows = rows_of(previous, current)
 
     invariant rows.are_for(remainder.value(), modulus.value()) and rows.multiplier != 0
+
+    // No earlier ratio was within the radius.
     invariant rows.previous
       > radius.value() * max(rows.previous_multiplier, -rows.previous_multiplier)
     decreases rows.current
@@ -116,10 +117,6 @@ proof fn centering_keeps_origin(origin: Origin, joined: Congruence, range: Range
   spec remainder = joined.remainder.value() * 2 - (range.low.value() + range.high.value())
   claim centered(origin, range).explains(remainder, joined.modulus.value() * 2)
   claim centered(origin, range).stands_out(range.high.value() - range.low.value())
-
-  gap = joined.remainder.value() - origin.value
-  divisibility.exact_quotient(origin.right, gap)
-  divisibility.multiple(2 * origin.right, gap / origin.right, 2 * gap)
 }
 
 proof fn quotient_of_multiple(times: Int, divisor: Int, quotient: Int, remainder: Int) {

@@ -67,7 +67,7 @@ pub fn Encoded.decode(self) -> Decoded fails Damage {
     end = @sure_point(x.value())
     if @stands_for(x.value()) { 0 < end <= @remainders.size and not @is_missing(end - 1) }
   } by {
-    if @stands_for(x.value()) { sure_point_is_decisive(self, x.value()) }
+    sure_point_is_decisive(self, x.value())
   }
 
   for index, part in @remainders {

@@ -24,9 +24,7 @@ pub fn inverse(n: Integer, modulus: Modulus) -> Int {
   var current = reduce(n, modulus), multiplier: i128 = 1
   proof euclid.at_start(n.value(), modulus)
   prove if are_coprime(n.value(), modulus) { bezout(previous, current).divisor == 1 } by {
-    coprime.are_positive(n.value(), modulus)
     coprime.multiples_add_up_to_one(n.value(), modulus)
-    prove current == n.value() % modulus
   }
 
   while current > 0 {
@@ -71,32 +69,4 @@ pub spec fn keeps_remainders(operation: Operation, modulus: Modulus) -> Bool {
 
 pub proof fn operations_keep_remainders(operation: Operation, modulus: Modulus) {
   claim keeps_remainders(operation, modulus)
-
-  prove every x: Integer {
-    every y: Integer {
-      exact(operation, x.value().floor_mod(modulus), y.value().floor_mod(modulus))
-          .floor_mod(modulus)
-        == exact(operation, x.value(), y.value()).floor_mod(modulus)
-    }
-  } by {
-    remainder_of_result(operation, x.value(), y.value(), modulus)
-  }
-}
-
-proof fn remainder_of_result(operation: Operation, x: Int, y: Int, modulus: Int) {
-  require modulus > 0
-
-  spec a = x.floor_mod(modulus)
-  spec b = y.floor_mod(modulus)
-  claim exact(operation, a, b).floor_mod(modulus) == exact(operation, x, y).floor_mod(modulus)
-
-  divisibility.remainder_is_congruent(x, modulus)
-  divisibility.remainder_is_congruent(y, modulus)
-  match operation {
-    :add => divisibility.combination(modulus, x - a, 1, y - b, 1, x + y - (a + b))
-    :sub => divisibility.combination(modulus, x - a, 1, y - b, -1, x - y - (a - b))
-    :mul => divisibility.combination(modulus, x - a, y, y - b, a, x * y - a * b)
-  }
-
-  divisibility.same_remainder(exact(operation, x, y), exact(operation, a, b), modulus)
 }

@@ -59,10 +59,8 @@ fn scan(limit: Int, spares: Int, span: Integer, candidates: Candidates) -> List<
 
     is_wanted = candidates is :any_number or is_prime_power(candidate)
     if is_wanted and shares_no_factor(candidate, moduli) {
-      spec before = moduli
       moduli.insert(0, candidate)
       if moduli.size > spares {
-        prove moduli[..moduli.size - spares][1..] == before[..before.size - spares]
         capacity = capacity.mul_int(candidate)
         if capacity.compare(span) > 0 { return moduli }
       }
@@ -79,17 +77,7 @@ fn shares_no_factor(candidate: Modulus, moduli: [Modulus]) -> Bool {
     every modulus in moduli { are_coprime(candidate, modulus) }
   }
 
-  prove every modulus in moduli {
-    if candidate.gcd(modulus) == 1 { are_coprime(candidate, modulus) }
-  } by {
-    gcd_finds_factors(candidate, modulus)
-  }
-
   moduli.all(modulus => candidate.gcd(modulus) == 1)
-}
-
-proof fn gcd_finds_factors(a: Modulus, b: Modulus) {
-  claim if a.gcd(b) == 1 { are_coprime(a, b) }
 }
 
 // Trial division is quick enough, since this only runs after a scan has been through every number.

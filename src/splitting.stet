@@ -41,7 +41,6 @@ pub fn Encoded.from_parts(scheme: Scheme, parts: [Part]) -> Encoded fails Refusa
   var remainders = List<Int?>.filled(scheme.moduli.size, none)
   var bounds = if parts.is_empty() { scheme.range } else { parts[0].bounds }
   for at, part in parts {
-    invariant remainders.size == scheme.moduli.size and scheme.range.covers(bounds)
     invariant every done in parts[..at] {
       remainders[done.index] == done.remainder and bounds.covers(done.bounds)
     }

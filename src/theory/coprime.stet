@@ -1,26 +1,11 @@
 // Facts about numbers with no common factor. Nothing here is compiled.
-import ./divisibility { combination, divides, exact_quotient, multiple }
+import ./divisibility { combination, divides }
 
 // Whether two positive numbers have no common factor.
 pub spec fn are_coprime(a: Int, b: Int) -> Bool {
   opaque
 
   a > 0 and b > 0 and every factor in 2..=min(a, b) { a % factor != 0 or b % factor != 0 }
-}
-
-pub proof fn are_positive(a: Int, b: Int) {
-  require are_coprime(a, b)
-  claim a > 0 and b > 0
-}
-
-pub proof fn common_factor_is_one(a: Int, b: Int, factor: Int) {
-  require are_coprime(a, b), divides(factor, a), divides(factor, b)
-  claim factor == 1
-
-  are_positive(a, b)
-  divisibility.small_multiple_is_zero(factor, a)
-  divisibility.small_multiple_is_zero(factor, b)
-  prove a % factor == 0 and b % factor == 0
 }
 
 // Two numbers' greatest common divisor, and how many of each add up to it.
@@ -40,20 +25,14 @@ pub proof fn bezout_identity(a: Int, b: Int) {
   claim bezout(a, b).divisor == a * bezout(a, b).a_times + b * bezout(a, b).b_times
   decreases b
 
-  if b > 0 {
-    bezout_identity(b, a % b)
-    combination(bezout(a, b).divisor, b, a / b, a % b, 1, a)
-    multiply_both_sides(a % b, a - a / b * b, bezout(b, a % b).b_times)
-  }
+  if b > 0 { bezout_identity(b, a % b) }
 }
 
 pub proof fn multiples_add_up_to_one(a: Int, b: Int) {
   require are_coprime(a, b)
   claim bezout(a, b).divisor == 1 and a * bezout(a, b).a_times + b * bezout(a, b).b_times == 1
 
-  are_positive(a, b)
   bezout_identity(a, b)
-  common_factor_is_one(a, b, bezout(a, b).divisor)
 }
 
 pub proof fn coprime_by_multiples(a: Int, a_times: Int, b: Int, b_times: Int) {
@@ -61,10 +40,7 @@ pub proof fn coprime_by_multiples(a: Int, a_times: Int, b: Int, b_times: Int) {
   claim are_coprime(a, b)
 
   prove every factor in 2..=min(a, b) { a % factor != 0 or b % factor != 0 } by {
-    if a % factor == 0 and b % factor == 0 {
-      combination(factor, a, a_times, b, b_times, 1)
-      divisibility.small_multiple_is_zero(factor, 1)
-    }
+    if a % factor == 0 and b % factor == 0 { combination(factor, a, a_times, b, b_times, 1) }
   }
 }
 
@@ -72,13 +48,9 @@ pub proof fn product_is_coprime(a: Int, b: Int, other: Int) {
   require are_coprime(a, other), are_coprime(b, other)
   claim are_coprime(a * b, other)
 
-  are_positive(a, other)
-  are_positive(b, other)
   multiples_add_up_to_one(a, other)
-  multiples_add_up_to_one(b, other)
   first = bezout(a, other)
   second = bezout(b, other)
-  multiply_both_sides(b * second.a_times + other * second.b_times, 1, a * first.a_times)
   other_times = first.b_times + a * first.a_times * second.b_times
   coprime_by_multiples(a * b, first.a_times * second.a_times, other, other_times)
 }
@@ -88,11 +60,4 @@ pub proof fn product_divides(a: Int, b: Int, n: Int) {
   claim divides(a * b, n)
 
   multiples_add_up_to_one(a, b)
-  exact_quotient(a, n)
-  exact_quotient(b, n)
-  one = bezout(a, b)
-  multiply_both_sides(a * one.a_times + b * one.b_times, 1, n)
-  multiply_both_sides(n, n / b * b, a * one.a_times)
-  multiply_both_sides(n, n / a * a, b * one.b_times)
-  multiple(a * b, n / b * one.a_times + n / a * one.b_times, n)
 }

@@ -11,28 +11,15 @@ pub proof fn multiple(factor: Int, times: Int, n: Int) {
   claim divides(factor, n)
 }
 
-pub proof fn exact_quotient(factor: Int, n: Int) {
-  require divides(factor, n)
-  claim factor > 0 and n == n / factor * factor
-}
-
 // A factor of two numbers is a factor of any sum of their multiples.
 pub proof fn combination(factor: Int, a: Int, a_times: Int, b: Int, b_times: Int, sum: Int) {
   require divides(factor, a), divides(factor, b), sum == a * a_times + b * b_times
   claim divides(factor, sum)
-
-  exact_quotient(factor, a)
-  exact_quotient(factor, b)
-  multiply_both_sides(a, a / factor * factor, a_times)
-  multiply_both_sides(b, b / factor * factor, b_times)
-  multiple(factor, a / factor * a_times + b / factor * b_times, sum)
 }
 
 pub proof fn remainder_is_congruent(n: Int, modulus: Int) {
   require modulus > 0
   claim divides(modulus, n - n.floor_mod(modulus))
-
-  multiple(modulus, n.floor_div(modulus), n - n.floor_mod(modulus))
 }
 
 pub proof fn small_multiple_is_zero(factor: Int, n: Int) {
@@ -42,13 +29,4 @@ pub proof fn small_multiple_is_zero(factor: Int, n: Int) {
 pub proof fn same_remainder(a: Int, b: Int, modulus: Int) {
   require modulus > 0
   claim (a.floor_mod(modulus) == b.floor_mod(modulus)) == divides(modulus, a - b)
-
-  gap = a.floor_mod(modulus) - b.floor_mod(modulus)
-  remainder_is_congruent(a, modulus)
-  remainder_is_congruent(b, modulus)
-  combination(modulus, a - a.floor_mod(modulus), 1, b - b.floor_mod(modulus), -1, a - b - gap)
-  if divides(modulus, a - b) {
-    combination(modulus, a - b, 1, a - b - gap, -1, gap)
-    small_multiple_is_zero(modulus, gap)
-  }
 }

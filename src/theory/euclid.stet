@@ -1,6 +1,6 @@
 // What stays true as Euclid's algorithm runs on a modulus and a remainder. Nothing here is
 // compiled.
-import ./divisibility { combination, divides, exact_quotient, multiple }
+import ./divisibility { combination, divides }
 
 // The last two values, each with the multiplier that makes it from the remainder.
 pub spec data Rows { previous: Int, previous_multiplier: Int, current: Int, multiplier: Int }
@@ -42,9 +42,6 @@ pub spec fn Rows.are_for(self, remainder: Int, modulus: Int) -> Bool {
 pub proof fn at_start(remainder: Int, modulus: Int) {
   require modulus > 0
   claim first_rows(remainder, modulus).are_for(remainder, modulus)
-
-  multiple(modulus, 1, modulus)
-  multiple(modulus, -remainder.floor_div(modulus), remainder.floor_mod(modulus) - remainder)
 }
 
 pub proof fn after_step(rows: Rows, quotient: Int, remainder: Int, modulus: Int) {
@@ -52,19 +49,6 @@ pub proof fn after_step(rows: Rows, quotient: Int, remainder: Int, modulus: Int)
   claim rows.next(quotient).are_for(remainder, modulus)
   claim rows.next(quotient).multiplier != 0
     and -modulus <= rows.next(quotient).multiplier <= modulus
-
-  next = rows.next(quotient)
-  prove quotient >= 1
-  previous_gap = rows.previous - rows.previous_multiplier * remainder
-  gap = rows.current - rows.multiplier * remainder
-  combination(modulus, previous_gap, 1, gap, -quotient, next.current - next.multiplier * remainder)
-  prove if rows.multiplier > 0 { next.multiplier < 0 } else { next.multiplier > 0 }
-  multiplier_is_small(next, remainder, modulus)
-}
-
-proof fn multiplier_is_small(rows: Rows, remainder: Int, modulus: Int) {
-  require rows.are_for(remainder, modulus)
-  claim -modulus <= rows.multiplier <= modulus
 }
 
 // The number that some parts came from, and the products of the right and the wrong parts' moduli.
@@ -126,12 +110,7 @@ proof fn miss_is_multiple(
   claim miss == miss / origin.right * origin.right
 
   gap = value - multiplier * remainder
-  exact_quotient(modulus, gap)
-  exact_quotient(origin.right, remainder - origin.value)
-  multiply_both_sides(modulus, origin.right * origin.wrong, gap / modulus)
-  multiple(origin.right, gap / modulus * origin.wrong, gap)
   combination(origin.right, gap, 1, remainder - origin.value, multiplier, miss)
-  exact_quotient(origin.right, miss)
 }
 
 // The same with a positive multiplier, and with each row's miss counted in those multiples.
@@ -148,47 +127,38 @@ proof fn miss_is_zero(rows: Rows, origin: Origin, radius: Int, previous_miss: In
   claim miss == 0
 
   back = -rows.previous_multiplier
-  mul_nonnegative(radius, origin.wrong)
-  mul_monotonic(-radius, origin.value, back)
   mul_monotonic(origin.value, radius, back)
-  mul_monotonic(-radius, origin.value, rows.multiplier)
-  mul_monotonic(origin.value, radius, rows.multiplier)
 
-  // The determinant, divided by the right parts' product.
   multiply_both_sides(
     rows.previous + back * origin.value,
     previous_miss * origin.right,
     rows.multiplier,
   )
   multiply_both_sides(rows.current - rows.multiplier * origin.value, miss * origin.right, back)
-  cancel(previous_miss * rows.multiplier + miss * back, origin.wrong, origin.right)
 
-  // The previous ratio is outside the radius, so that row does miss, and its value must be large.
+  // The determinant, divided by the right parts' product.
+  prove previous_miss * rows.multiplier + miss * back == origin.wrong
+
+  // The previous ratio is outside the radius, so that row does miss.
   cancel(previous_miss, 0, origin.right)
-  mul_monotonic(1, previous_miss, origin.right)
+
+  // It takes a large value to miss by so much.
   prove rows.previous > radius * origin.wrong
 
   if miss > 0 {
     // The multiplier is then at most the wrong parts' product, which is too small to miss by so
     // much.
     mul_monotonic(1, previous_miss, rows.multiplier)
-    mul_nonnegative(miss, back)
-    mul_monotonic(rows.multiplier, origin.wrong, radius)
-    mul_monotonic(1, miss, origin.right)
   } else if miss < 0 {
     // The number is then at least the previous value over that product, which is outside the
     // radius.
     multiply_both_sides(previous_miss * rows.multiplier + miss * back, origin.wrong, origin.value)
-    multiply_both_sides(rows.previous + back * origin.value, previous_miss * origin.right, miss)
     multiply_both_sides(
       rows.current - rows.multiplier * origin.value,
       miss * origin.right,
       previous_miss,
     )
-    prove origin.wrong * origin.value == previous_miss * rows.current - miss * rows.previous
-    mul_nonnegative(previous_miss, rows.current)
     mul_monotonic(1, -miss, rows.previous)
-    mul_monotonic(origin.value, radius, origin.wrong)
   }
 }
 

@@ -67,7 +67,6 @@ pub proof fn right_votes_win(moduli: [Modulus], votes: [Vote], needed: Int) {
       decisive_point(votes, needed, 0),
     )
 
-  lead_grows_slowly(votes, 0, votes.size)
   win_from(moduli, votes, needed, product(moduli[..needed]), 0)
 }
 
@@ -86,21 +85,16 @@ proof fn win_from(moduli: [Modulus], votes: [Vote], needed: Int, capacity: Int, 
   decreases votes.size - at
 
   lead_grows_slowly(votes, at + 1, votes.size)
-  first_factor(moduli, at, end)
-  hoped_for = product(moduli[at..end])
   match votes[at] {
     :right => if at + 1 < end { win_from(moduli, votes, needed, capacity, at + 1) }
     :missing => {
       later_moduli_weigh_more(moduli, at, end)
-      mul_monotonic(hoped_for, product(moduli[at + 1..end + 1]), right)
       win_from(moduli, votes, needed, capacity, at + 1)
     }
     :wrong => {
       later_moduli_weigh_more(moduli, at, end)
       later_moduli_weigh_more(moduli, at + 1, end + 1)
-      first_factor(moduli, at + 1, end + 2)
       rest = product(moduli[at + 2..end + 2])
-      mul_monotonic(hoped_for, rest, right)
       mul_monotonic(capacity * wrong, right * rest, moduli[at])
       mul_monotonic(moduli[at], moduli[at + 1], right * rest)
       win_from(moduli, votes, needed, capacity, at + 1)
@@ -115,23 +109,12 @@ proof fn lead_grows_slowly(votes: [Vote], start: Int, end: Int) {
   if start < end { lead_grows_slowly(votes, start, end - 1) }
 }
 
-proof fn first_factor(moduli: [Modulus], start: Int, end: Int) {
-  require 0 <= start < end <= moduli.size
-  claim product(moduli[start..end]) == moduli[start] * product(moduli[start + 1..end])
-}
-
 proof fn later_moduli_weigh_more(moduli: [Modulus], start: Int, end: Int) {
   require is_basis(moduli), 0 <= start <= end < moduli.size
   claim product(moduli[start..end]) <= product(moduli[start + 1..end + 1])
   decreases end - start
 
-  if start < end {
-    later_moduli_weigh_more(moduli, start + 1, end)
-    first_factor(moduli, start, end)
-    first_factor(moduli, start + 1, end + 1)
-    rest = product(moduli[start + 1..end])
-    product_grows(moduli[start], rest, moduli[start + 1], product(moduli[start + 2..end + 1]))
-  }
+  if start < end { later_moduli_weigh_more(moduli, start + 1, end) }
 }
 
 // A multiple of each right vote's modulus is a multiple of their product.
