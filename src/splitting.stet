@@ -11,6 +11,8 @@ pub fn Encoded.parts(self) -> List<Part> {
     @is_missing(index) or any part in result { part.index == index }
   }
 
+  claim every at in 1..result.size { result[at - 1].index < result[at].index }
+
   var parts = List<Part>()
   for index, held in @remainders {
     remainder = held else continue
@@ -37,6 +39,15 @@ pub fn Encoded.from_parts(scheme: Scheme, parts: [Part]) -> Encoded fails Refusa
     }
   }
 
+  // Bounds that were any wider could refuse a sum that fits.
+  claim if succeeds {
+    if parts.is_empty() {
+      result.bounds == scheme.range
+    } else {
+      has_ends_from(result.bounds, parts)
+    }
+  }
+
   if parts.any(part => part.scheme != scheme) { fail :different_schemes }
   var remainders = List<Int?>.filled(scheme.moduli.size, none)
   var bounds = if parts.is_empty() { scheme.range } else { parts[0].bounds }
@@ -49,6 +60,8 @@ pub fn Encoded.from_parts(scheme: Scheme, parts: [Part]) -> Encoded fails Refusa
       held is none or any done in parts[..at] { done.index == index }
     }
 
+    invariant if parts.is_empty() { bounds == scheme.range } else { has_ends_from(bounds, parts) }
+
     // Two numbers' parts may have been mixed, and keeping either would quietly lose the other.
     if remainders[part.index] is some(earlier) and earlier != part.remainder {
       fail :conflicting_parts(part.index)
@@ -59,6 +72,30 @@ pub fn Encoded.from_parts(scheme: Scheme, parts: [Part]) -> Encoded fails Refusa
   }
 
   Encoded { scheme, remainders, bounds }
+}
+
+// A number that's split and gathered is just as it was, so it can go into the same operations. It
+// takes at least one part to carry the bounds.
+pub proof fn gathering_undoes_splitting(number: Encoded) {
+  require any index in 0..number.remainders.size { not number.is_missing(index) }
+  claim Encoded.from_parts(number.scheme, number.parts()) == number
+
+  gathered = Encoded.from_parts(number.scheme, number.parts())
+  prove every index in 0..number.remainders.size {
+    gathered.remainders[index] == number.remainders[index]
+  } by {
+    cases number.is_missing(index)
+  }
+
+  prove gathered.remainders == number.remainders
+  gathered.bounds.low.equals_by_value(number.bounds.low)
+  gathered.bounds.high.equals_by_value(number.bounds.high)
+}
+
+// Whether each end of `bounds` is that end of some part's bounds.
+spec fn has_ends_from(bounds: Range, parts: [Part]) -> Bool {
+  any part in parts { part.bounds.low.value() == bounds.low.value() }
+    and any part in parts { part.bounds.high.value() == bounds.high.value() }
 }
 
 // Whether the part's remainder is in its place.

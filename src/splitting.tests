@@ -18,6 +18,16 @@ test "a holder that skipped a sum is named, and its narrow bounds aren't believe
   expect sum.decode() == Decoded { value: Integer.from_int(18), missing: [], wrong: [lazy] }
 }
 
+test "gathered bounds are no wider than the parts' own, so the next sum is accepted" {
+  scheme = byte_scheme()
+  var parts = Encoded(scheme, 7, Range(0, 9)).parts()
+  parts[each(0..3)] = Part(scheme, 0, 7, Range(-500_000, 8))
+  parts.push(Part(scheme, 5, 7, Range(5, 500_000)))
+  gathered = Encoded.from_parts(scheme, parts)
+  expect gathered.bounds == Range(-500_000, 500_000)
+  expect gathered.add(gathered).decode().value.to_int() == 14
+}
+
 test "parts of two numbers, or of another scheme, aren't gathered" {
   scheme = byte_scheme()
   mixed = Encoded(scheme, 1, scheme.range).parts() + Encoded(scheme, 2, scheme.range).parts()
@@ -26,3 +36,4 @@ test "parts of two numbers, or of another scheme, aren't gathered" {
 }
 
 expect Encoded.from_parts(byte_scheme(), []).decode() fails :too_many_missing
+expect Encoded.from_parts(byte_scheme(), []).bounds == byte_scheme().range
