@@ -58,12 +58,15 @@ pub spec fn is_allowed(operation: Operation, a: Encoded, b: Encoded) -> Bool {
 }
 
 // Whether `answer` encodes the operation's result, whichever numbers `a` and `b` stand for. Its
-// bounds have that result, and each part that's right in both of them is right in it.
+// bounds have that result, and each part that's right in both of them is right in it. Right or
+// wrong, each part is below its modulus, and comes from just the two in the same place.
 pub spec fn is_result(answer: Encoded, operation: Operation, a: Encoded, b: Encoded) -> Bool {
   answer.scheme == a.scheme
     and answer.bounds.is_reach(operation, a.bounds, b.bounds)
     and every index in 0..a.remainders.size {
       answer.is_missing(index) == (a.is_missing(index) or b.is_missing(index))
+        and answer.is_reduced(index)
+        and is_worked_out(answer, operation, a, b, index)
         and every x: Integer {
           every y: Integer {
             if a.is_right(index, x.value()) and b.is_right(index, y.value()) {
@@ -72,4 +75,22 @@ pub spec fn is_result(answer: Encoded, operation: Operation, a: Encoded, b: Enco
           }
         }
     }
+}
+
+// Whether the part at `index` is missing, or is some number's remainder, and so fits the width.
+pub spec fn Encoded.is_reduced(self, index: Int) -> Bool {
+  if @remainders.get(index) is some(some(remainder)) { 0 <= remainder < @scheme.moduli[index] }
+}
+
+// Whether the answer's part at `index` comes from whatever `a` and `b` hold there, if they both do.
+pub spec fn is_worked_out(
+  answer: Encoded,
+  operation: Operation,
+  a: Encoded,
+  b: Encoded,
+  index: Int,
+) -> Bool {
+  if a.remainders.get(index) is some(some(x)) and b.remainders.get(index) is some(some(y)) {
+    answer.is_right(index, exact(operation, x, y))
+  }
 }

@@ -31,6 +31,22 @@ test "faults in different parts of two numbers add up" {
   expect with_part(one, 0, 9).add(with_part(one, 1, 9)).decode() fails :too_many_wrong
 }
 
+test "arithmetic reduces a remainder that's negative or too large, even when it adds 0" {
+  scheme = byte_scheme()
+  stored: List<Int?> = [-1, 247, 252, Int.min_value(), Int.max_value(), none]
+  damaged = Encoded.from_remainders(scheme, stored, Range(0, 9))
+  (zero, one) = (Encoded(scheme, 0, Range(0, 0)), Encoded(scheme, 1, Range(1, 1)))
+  same = each(
+    damaged.add(zero),
+    zero.add(damaged),
+    damaged.sub(zero),
+    damaged.mul(one),
+    one.mul(damaged),
+  )
+  expect same.remainders == [240, 0, 1, 135, 127, none]
+  expect damaged.mul(zero).remainders == [0, 0, 0, 0, 0, none]
+}
+
 data Step { operation: Operation, operand: i8, noise: Int }
 type Place = Int where 0 <= it < 6
 

@@ -80,10 +80,13 @@ spec fn is_allowed(operation: Operation, a: Part, b: Part) -> Bool {
 }
 
 // Whether `answer` is a part of the operation's result, whichever numbers `a` and `b` are parts of.
+// Even if they're wrong, it comes from just their remainders, and is below its modulus.
 spec fn is_result(answer: Part, operation: Operation, a: Part, b: Part) -> Bool {
   answer.scheme == a.scheme
     and answer.index == a.index
     and answer.bounds.is_reach(operation, a.bounds, b.bounds)
+    and 0 <= answer.remainder < answer.scheme.moduli[answer.index]
+    and answer.is_right(exact(operation, a.remainder, b.remainder))
     and every x: Integer {
       every y: Integer {
         if a.is_right(x.value()) and b.is_right(y.value()) {

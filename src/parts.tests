@@ -12,6 +12,13 @@ test "working on the parts separately gives what working on the whole does" (x: 
   expect a.parts().map(part => part.mul(others[part.index])) == a.mul(b).parts()
 }
 
+test "a result fits the width, whatever its operands held" (x: Int, y: Int) {
+  index = each(0..4)
+  a = Part(small_scheme(), index, x, Range(0, 9))
+  b = Part(small_scheme(), index, y, Range(0, 9))
+  expect [a.add(b), a.sub(b), a.mul(b)].all(part => 0 <= part.remainder <= 255)
+}
+
 test "a lone part refuses an overflow, and a part of another place or scheme" {
   part = Part(small_scheme(), 0, 1, Range(0, 200))
   expect part.mul(part) fails :could_overflow(_)
