@@ -8,6 +8,8 @@ part of encoded
 pub fn Encoded.add(self, other: Encoded) -> Encoded fails Refusal {
   claim succeeds == is_allowed(:add, self, other)
   claim if succeeds { is_result(result, :add, self, other) }
+  claim terminates
+  claim never panics except ["deep recursion"]
 
   combine(:add, self, other)
 }
@@ -16,6 +18,8 @@ pub fn Encoded.add(self, other: Encoded) -> Encoded fails Refusal {
 pub fn Encoded.sub(self, other: Encoded) -> Encoded fails Refusal {
   claim succeeds == is_allowed(:sub, self, other)
   claim if succeeds { is_result(result, :sub, self, other) }
+  claim terminates
+  claim never panics except ["deep recursion"]
 
   combine(:sub, self, other)
 }
@@ -24,6 +28,8 @@ pub fn Encoded.sub(self, other: Encoded) -> Encoded fails Refusal {
 pub fn Encoded.mul(self, other: Encoded) -> Encoded fails Refusal {
   claim succeeds == is_allowed(:mul, self, other)
   claim if succeeds { is_result(result, :mul, self, other) }
+  claim terminates
+  claim never panics except ["deep recursion"]
 
   combine(:mul, self, other)
 }

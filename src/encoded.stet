@@ -42,6 +42,9 @@ pub fn Encoded.new(scheme: Scheme, value: Int, bounds: Range) -> Encoded fails R
     every index in 0..scheme.moduli.size { result.is_right(index, value) }
   }
 
+  claim terminates
+  claim never panics except ["deep recursion"]
+
   Encoded.from_big(scheme, Integer.from_int(value), bounds)
 }
 
@@ -52,6 +55,9 @@ pub fn Encoded.from_big(scheme: Scheme, value: Integer, bounds: Range) -> Encode
   claim if succeeds {
     every index in 0..scheme.moduli.size { result.is_right(index, value.value()) }
   }
+
+  claim terminates
+  claim never panics except ["deep recursion"]
 
   scheme.check_protects(bounds)
   if not bounds.has(value) { fail :outside_bounds }
@@ -70,6 +76,9 @@ pub fn Encoded.from_remainders(scheme: Scheme, remainders: [Int?], bounds: Range
   claim if succeeds {
     result.scheme == scheme and result.remainders == remainders and result.bounds == bounds
   }
+
+  claim terminates
+  claim never panics
 
   scheme.check_protects(bounds)
   if remainders.size != scheme.moduli.size { fail :needs_part_count(scheme.moduli.size) }

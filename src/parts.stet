@@ -23,6 +23,8 @@ pub fn Part.new(scheme: Scheme, index: Int, remainder: Int, bounds: Range) -> Pa
   claim succeeds == (scheme.range.covers(bounds) and 0 <= index < scheme.moduli.size)
   claim if succeeds { result.scheme == scheme and result.index == index }
   claim if succeeds { result.remainder == remainder and result.bounds == bounds }
+  claim terminates
+  claim never panics
 
   scheme.check_protects(bounds)
   if index < 0 or index >= scheme.moduli.size { fail :no_such_part(index) }
@@ -40,6 +42,8 @@ pub spec fn Part.is_right(self, x: Int) -> Bool {
 pub fn Part.add(self, other: Part) -> Part fails Refusal {
   claim succeeds == is_allowed(:add, self, other)
   claim if succeeds { is_result(result, :add, self, other) }
+  claim terminates
+  claim never panics except ["deep recursion"]
 
   combine(:add, self, other)
 }
@@ -48,6 +52,8 @@ pub fn Part.add(self, other: Part) -> Part fails Refusal {
 pub fn Part.sub(self, other: Part) -> Part fails Refusal {
   claim succeeds == is_allowed(:sub, self, other)
   claim if succeeds { is_result(result, :sub, self, other) }
+  claim terminates
+  claim never panics except ["deep recursion"]
 
   combine(:sub, self, other)
 }
@@ -56,6 +62,8 @@ pub fn Part.sub(self, other: Part) -> Part fails Refusal {
 pub fn Part.mul(self, other: Part) -> Part fails Refusal {
   claim succeeds == is_allowed(:mul, self, other)
   claim if succeeds { is_result(result, :mul, self, other) }
+  claim terminates
+  claim never panics except ["deep recursion"]
 
   combine(:mul, self, other)
 }

@@ -31,6 +31,9 @@ pub fn Scheme.new(range: Range, part_bits: PartBits, faults: Faults) -> Scheme f
     every modulus in result.moduli { modulus <= 1 << min(part_bits, 63) }
   }
 
+  claim terminates
+  claim never panics
+
   moduli =
     pick(largest_modulus(part_bits), faults.spares(), range.span()) else fail :parts_too_narrow
 

@@ -13,6 +13,9 @@ pub fn Encoded.parts(self) -> List<Part> {
 
   claim every at in 1..result.size { result[at - 1].index < result[at].index }
 
+  claim terminates
+  claim never panics
+
   var parts = List<Part>()
   for index, held in @remainders {
     remainder = held else continue
@@ -47,6 +50,9 @@ pub fn Encoded.from_parts(scheme: Scheme, parts: [Part]) -> Encoded fails Refusa
       has_ends_from(result.bounds, parts)
     }
   }
+
+  claim terminates
+  claim never panics
 
   if parts.any(part => part.scheme != scheme) { fail :different_schemes }
   var remainders = List<Int?>.filled(scheme.moduli.size, none)
