@@ -1,6 +1,7 @@
 // Picks moduli with no common factors.
 import big { Integer }
 import ./theory/coprime { are_coprime }
+import ./theory/primes { has_one_prime, least_prime, without_factor }
 
 pub type Modulus = Int where it >= 2
 
@@ -82,12 +83,24 @@ fn shares_no_factor(candidate: Modulus, moduli: [Modulus]) -> Bool {
 
 // Trial division is quick enough, since this only runs after a scan has been through every number.
 fn is_prime_power(n: Modulus) -> Bool {
+  claim result == has_one_prime(n)
+
+  proof primes.first_factor_is_found(n, 2)
   for factor in 2..=n.isqrt() {
+    invariant factor <= least_prime(n)
+
     if n % factor != 0 { continue }
+    prove factor == least_prime(n)
     var rest: Int = n
-    while rest > 1 and rest % factor == 0 { rest /= factor }
+    while rest > 1 and rest % factor == 0 {
+      invariant without_factor(rest, factor) == without_factor(n, factor)
+
+      rest /= factor
+    }
+
     return rest == 1
   }
 
+  proof primes.prime_beyond_root(n, n.isqrt())
   true
 }

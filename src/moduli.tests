@@ -17,6 +17,12 @@ test "one more modulus is taken just when the values outnumber the product" {
 expect picked(256, 1, 0) == [255, 256]
 expect picked(1 << 32, 1 << 40, 1) is none
 
+test "the prime powers up to 32" {
+  n = each(2..=32)
+  expect is_prime_power(n)
+    == [2, 3, 4, 5, 7, 8, 9, 11, 13, 16, 17, 19, 23, 25, 27, 29, 31, 32].has(n)
+}
+
 // Tries every set of coprime moduli that goes on from `taken` with numbers up to `limit`. Returns
 // the most values that any of them tells apart without its spares, or 0 if all are too short.
 fn best_capacity(taken: List<Int>, limit: Int, spares: Size) -> Int {
