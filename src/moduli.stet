@@ -1,5 +1,6 @@
 // Picks moduli with no common factors.
 import big { Integer }
+import ./theory/choice { chosen, scanned, taken }
 import ./theory/coprime { are_coprime }
 import ./theory/primes { has_one_prime, least_prime, without_factor }
 
@@ -27,8 +28,9 @@ pub spec fn is_enough(moduli: [Modulus], spares: Int, span: Int) -> Bool {
 // Returns moduli of at most `limit`, or none if there aren't enough of those.
 //
 // Stored parts can only be read with the moduli that made them, so this choice must never change.
-pub fn pick(limit: Int, spares: Int, span: Integer) -> List<Modulus>? {
+pub fn pick(limit: Modulus, spares: Int, span: Integer) -> List<Modulus>? {
   require spares >= 0
+  claim result == chosen(limit, spares, span.value())
   claim if result is some(moduli) {
     is_basis(moduli)
       and is_enough(moduli, spares, span.value())
@@ -40,11 +42,12 @@ pub fn pick(limit: Int, spares: Int, span: Integer) -> List<Modulus>? {
   scan(limit, spares, span, :any_number) else scan(limit, spares, span, :prime_powers)
 }
 
-type Candidates = any_number | prime_powers
+pub type Candidates = any_number | prime_powers
 
 // Counts down from `limit`, and takes each candidate that shares no factor with an earlier one.
-fn scan(limit: Int, spares: Int, span: Integer, candidates: Candidates) -> List<Modulus>? {
+fn scan(limit: Modulus, spares: Int, span: Integer, candidates: Candidates) -> List<Modulus>? {
   require spares >= 0
+  claim result == scanned(limit, spares, span.value(), candidates)
   claim if result is some(found) {
     is_basis(found)
       and is_enough(found, spares, span.value())
@@ -52,18 +55,23 @@ fn scan(limit: Int, spares: Int, span: Integer, candidates: Candidates) -> List<
   }
 
   if spares >= limit { return none }
-  var moduli = List<Modulus>(), capacity = Integer.from_int(1), candidate = limit
+  var moduli = List<Modulus>(), capacity = Integer.from_int(1), candidate: Int = limit
   while candidate >= 2 {
     invariant candidate <= limit and every modulus in moduli { candidate < modulus <= limit }
     invariant is_basis(moduli)
     invariant capacity.value() == product(moduli[..max(moduli.size - spares, 0)])
+    invariant candidate >= 1 and moduli == taken(candidate + 1, limit, candidates)
+    invariant not is_enough(moduli, spares, span.value())
 
     is_wanted = candidates is :any_number or is_prime_power(candidate)
     if is_wanted and shares_no_factor(candidate, moduli) {
       moduli.insert(0, candidate)
       if moduli.size > spares {
         capacity = capacity.mul_int(candidate)
-        if capacity.compare(span) > 0 { return moduli }
+        if capacity.compare(span) > 0 {
+          proof choice.stopping_early(candidate, limit, spares, span.value(), candidates)
+          return moduli
+        }
       }
     }
 
@@ -74,9 +82,7 @@ fn scan(limit: Int, spares: Int, span: Integer, candidates: Candidates) -> List<
 }
 
 fn shares_no_factor(candidate: Modulus, moduli: [Modulus]) -> Bool {
-  claim if result {
-    every modulus in moduli { are_coprime(candidate, modulus) }
-  }
+  claim result == every modulus in moduli { are_coprime(candidate, modulus) }
 
   moduli.all(modulus => candidate.gcd(modulus) == 1)
 }

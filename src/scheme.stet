@@ -2,6 +2,7 @@
 import ./moduli { Modulus, is_basis, is_enough, pick }
 import ./range { Operation, Range, reach }
 import ./refusal { Refusal }
+import ./theory/choice { chosen }
 
 // How many of a number's parts may be missing, and how many others may be wrong at the same time.
 pub data Faults { missing: Size = 0, wrong: Size = 0 }
@@ -26,9 +27,19 @@ pub Scheme is Equal
 // `range` is the protected range. It has to hold every result that you'll work out, and not just
 // the numbers that you encode.
 pub fn Scheme.new(range: Range, part_bits: PartBits, faults: Faults) -> Scheme fails Refusal {
+  spec limit = min(1 << min(part_bits, 63), Int.max_value())
+  spec spares = faults.missing + 2 * faults.wrong
+  spec span = range.high.value() - range.low.value()
+
   claim if succeeds { result.range == range and result.faults == faults }
   claim if succeeds {
     every modulus in result.moduli { modulus <= 1 << min(part_bits, 63) }
+  }
+
+  // The moduli depend only on the width, the number of spares and the range's size.
+  claim match chosen(limit, spares, span) {
+    some(expected) => succeeds and result.moduli == expected
+    none => fails :parts_too_narrow
   }
 
   claim terminates
@@ -41,7 +52,7 @@ pub fn Scheme.new(range: Range, part_bits: PartBits, faults: Faults) -> Scheme f
 }
 
 // A modulus is an Int, so a part of 64 bits or more has room left over.
-fn largest_modulus(part_bits: PartBits) -> Int {
+fn largest_modulus(part_bits: PartBits) -> Modulus {
   if part_bits < 63 { 1 << part_bits } else { Int.max_value() }
 }
 
