@@ -2,6 +2,7 @@
 import ./moduli { Modulus, is_basis, is_enough, pick }
 import ./range { Operation, Range, reach }
 import ./refusal { Refusal }
+import ./theory/capacity
 import ./theory/choice { chosen }
 
 // How many of a number's parts may be missing, and how many others may be wrong at the same time.
@@ -32,8 +33,15 @@ pub fn Scheme.new(range: Range, part_bits: PartBits, faults: Faults) -> Scheme f
   spec span = range.high.value() - range.low.value()
 
   claim if succeeds { result.range == range and result.faults == faults }
-  claim if succeeds {
-    every modulus in result.moduli { modulus <= 1 << min(part_bits, 63) }
+  claim if succeeds { fits_width(result.moduli, part_bits) }
+
+  // It's only refused if no moduli of this width would do.
+  claim every rival: List<Modulus> {
+    if is_basis(rival) and fits_width(rival, part_bits) and is_enough(rival, spares, span) {
+      succeeds
+    }
+  } by {
+    capacity.prime_powers_are_enough(rival, limit, spares, span)
   }
 
   // The moduli depend only on the width, the number of spares and the range's size.
@@ -49,6 +57,11 @@ pub fn Scheme.new(range: Range, part_bits: PartBits, faults: Faults) -> Scheme f
     pick(largest_modulus(part_bits), faults.spares(), range.span()) else fail :parts_too_narrow
 
   Scheme { range, faults, moduli }
+}
+
+// Whether every remainder by these moduli fits in `part_bits` bits.
+spec fn fits_width(moduli: [Modulus], part_bits: PartBits) -> Bool {
+  every modulus in moduli { modulus <= 1 << min(part_bits, 63) }
 }
 
 // A modulus is an Int, so a part of 64 bits or more has room left over.

@@ -61,3 +61,16 @@ pub proof fn product_divides(a: Int, b: Int, n: Int) {
 
   multiples_add_up_to_one(a, b)
 }
+
+pub proof fn common_factor(factor: Int, a: Int, b: Int) {
+  claim if factor >= 2 and divides(factor, a) and divides(factor, b) { not are_coprime(a, b) }
+}
+
+// Euclid's lemma.
+pub proof fn divides_other_factor(n: Int, a: Int, b: Int) {
+  require are_coprime(b, n), divides(n, a * b)
+  claim divides(n, a)
+
+  multiples_add_up_to_one(b, n)
+  combination(n, a * b, bezout(b, n).a_times, n, a * bezout(b, n).b_times, a)
+}

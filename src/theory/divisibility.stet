@@ -30,3 +30,10 @@ pub proof fn same_remainder(a: Int, b: Int, modulus: Int) {
   require modulus > 0
   claim (a.floor_mod(modulus) == b.floor_mod(modulus)) == divides(modulus, a - b)
 }
+
+pub proof fn factor_of_factor(a: Int, b: Int, n: Int) {
+  require divides(a, b), divides(b, n)
+  claim divides(a, n)
+
+  combination(a, b, n / b, b, 0, n)
+}

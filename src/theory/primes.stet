@@ -1,4 +1,5 @@
 // Facts about primes and their powers. Nothing here is compiled.
+import ./coprime { are_coprime }
 import ./divisibility { divides }
 
 // The smallest factor of `n` that's at least `start`, or `n` if there's none.
@@ -43,4 +44,103 @@ pub proof fn prime_beyond_root(n: Int, root: Int) {
   other = n / least_prime(n)
   divisibility.multiple(other, least_prime(n), n)
   product_grows(root + 1, root + 1, other, least_prime(n))
+}
+
+// A prime power shares a factor with just the multiples of its prime.
+pub proof fn shares_only_its_prime(power: Int, other: Int) {
+  require has_one_prime(power), other > 0
+  claim least_prime(power) >= 2
+  claim are_coprime(power, other) == not divides(least_prime(power), other)
+
+  prime = least_prime(power)
+  first_factor_is_found(power, 2)
+  coprime.common_factor(prime, power, other)
+  if not divides(prime, other) {
+    prime_is_coprime(power, other)
+    power_is_coprime(power, prime, other)
+  }
+}
+
+proof fn prime_is_coprime(n: Int, other: Int) {
+  require n >= 2, other > 0, not divides(least_prime(n), other)
+  claim are_coprime(least_prime(n), other)
+
+  prime = least_prime(n)
+  first_factor_is_found(n, 2)
+  prove every factor in 2..prime { prime % factor != 0 } by {
+    divisibility.factor_of_factor(factor, prime, n)
+  }
+}
+
+proof fn power_is_coprime(power: Int, base: Int, other: Int) {
+  require without_factor(power, base) == 1, are_coprime(base, other)
+  claim are_coprime(power, other)
+  decreases max(power, 0)
+
+  if power > 1 {
+    power_is_coprime(power / base, base, other)
+    coprime.product_is_coprime(power / base, base, other)
+  }
+}
+
+// Of two prime powers that share a factor, the smaller divides the larger.
+pub proof fn smaller_power_divides(smaller: Int, larger: Int) {
+  require has_one_prime(smaller), has_one_prime(larger), smaller <= larger
+  require not are_coprime(smaller, larger)
+  claim divides(smaller, larger)
+
+  shares_only_its_prime(smaller, larger)
+  coprime.common_factor(least_prime(smaller), larger, smaller)
+  shares_only_its_prime(larger, smaller)
+  first_factor_is_found(smaller, 2)
+  first_factor_is_found(larger, 2)
+  prove least_prime(smaller) == least_prime(larger)
+  powers_of_one_base(smaller, larger, least_prime(smaller))
+}
+
+proof fn powers_of_one_base(smaller: Int, larger: Int, base: Int) {
+  require without_factor(smaller, base) == 1, without_factor(larger, base) == 1, smaller <= larger
+  claim divides(smaller, larger)
+  decreases max(smaller, 0)
+
+  if smaller > 1 {
+    powers_of_one_base(smaller / base, larger / base, base)
+    divisibility.multiple(smaller, larger / base / (smaller / base), larger)
+  }
+}
+
+// The highest power of `factor` that divides `n`.
+pub spec fn power_in(n: Int, factor: Int) -> Int {
+  decreases max(n, 0)
+
+  if n > 1 and factor > 1 and n % factor == 0 { factor * power_in(n / factor, factor) } else { 1 }
+}
+
+// A number with several primes is the product of two smaller ones with no common factor.
+pub proof fn splits_in_two(n: Int) {
+  require n >= 2, not has_one_prime(n)
+
+  spec power = power_in(n, least_prime(n))
+  spec rest = without_factor(n, least_prime(n))
+  claim n == power * rest and 1 <= power < n and 1 <= rest < n and are_coprime(power, rest)
+
+  prime = least_prime(n)
+  first_factor_is_found(n, 2)
+  dividing_out(n, prime)
+  prime_is_coprime(n, rest)
+  power_is_coprime(power, prime, rest)
+  mul_monotonic(2, rest, power)
+}
+
+proof fn dividing_out(n: Int, factor: Int) {
+  require n >= 1, factor >= 2
+
+  spec power = power_in(n, factor)
+  spec rest = without_factor(n, factor)
+  claim n == power * rest and power >= 1 and 1 <= rest <= n
+  claim without_factor(power, factor) == 1 and not divides(factor, rest)
+
+  decreases n
+
+  if n > 1 and n % factor == 0 { dividing_out(n / factor, factor) }
 }
