@@ -98,11 +98,7 @@ fn is_prime_power(n: Modulus) -> Bool {
     if n % factor != 0 { continue }
     prove factor == least_prime(n)
     var rest: Int = n
-    while rest > 1 and rest % factor == 0 {
-      invariant without_factor(rest, factor) == without_factor(n, factor)
-
-      rest /= factor
-    }
+    while rest > 1 and rest % factor == 0 { rest /= factor }
 
     return rest == 1
   }

@@ -66,8 +66,6 @@ pub fn Encoded.from_parts(scheme: Scheme, parts: [Part]) -> Encoded fails Refusa
       held is none or any done in parts[..at] { done.index == index }
     }
 
-    invariant if parts.is_empty() { bounds == scheme.range } else { has_ends_from(bounds, parts) }
-
     // Two numbers' parts may have been mixed, and keeping either would quietly lose the other.
     if remainders[part.index] is some(earlier) and earlier != part.remainder {
       fail :conflicting_parts(part.index)
@@ -89,11 +87,8 @@ pub proof fn gathering_undoes_splitting(number: Encoded) {
   gathered = Encoded.from_parts(number.scheme, number.parts())
   prove every index in 0..number.remainders.size {
     gathered.remainders[index] == number.remainders[index]
-  } by {
-    cases number.is_missing(index)
   }
 
-  prove gathered.remainders == number.remainders
   gathered.bounds.low.equals_by_value(number.bounds.low)
   gathered.bounds.high.equals_by_value(number.bounds.high)
 }

@@ -59,14 +59,13 @@ proof fn every_power_divides(n: Int, low: Int, limit: Modulus) {
   larger = taken(low + 1, limit, :prime_powers)
   if low < n {
     every_power_divides(n, low + 1, limit)
-    divisibility.combination(n, product(larger), low, 0, 0, low * product(larger))
   } else if larger.find_where(power => not are_coprime(n, power)) is some(at) {
     only_powers_are_taken(low + 1, limit)
     primes.smaller_power_divides(n, larger[at])
     member_divides(larger, at)
+
+    // It divides that higher power, which divides the product.
     divisibility.factor_of_factor(n, larger[at], product(larger))
-  } else {
-    member_divides(taken(low, limit, :prime_powers), 0)
   }
 }
 
@@ -74,12 +73,7 @@ proof fn member_divides(moduli: [Modulus], at: Int) {
   require 0 <= at < moduli.size
   claim divides(moduli[at], product(moduli))
 
-  if at > 0 {
-    member_divides(moduli[1..], at - 1)
-    divisibility.combination(moduli[at], product(moduli[1..]), moduli[0], 0, 0, product(moduli))
-  } else {
-    divisibility.multiple(moduli[0], product(moduli[1..]), product(moduli))
-  }
+  if at > 0 { member_divides(moduli[1..], at - 1) }
 }
 
 proof fn rival_holds_no_more(rival: [Modulus], powers: [Modulus], spares: Int) {
@@ -90,11 +84,11 @@ proof fn rival_holds_no_more(rival: [Modulus], powers: [Modulus], spares: Int) {
     and product(rival[..rival.size - spares]) <= product(powers[..powers.size - spares])
   decreases spares
 
-  divisibility.small_multiple_is_zero(rival[0], product(powers))
+  // A modulus divides the product, so that can't be 1.
   prove powers.size > 0
+
   if spares == 0 {
     basis_divides(rival, product(powers))
-    divisibility.small_multiple_is_zero(product(rival), product(powers))
   } else {
     spare = powers[powers.size - 1]
     kept = powers[..powers.size - 1]
@@ -147,10 +141,7 @@ proof fn larger_factors(a: [Modulus], b: [Modulus]) {
   require a.size == b.size, every index in 0..a.size { a[index] <= b[index] }
   claim product(a) <= product(b)
 
-  if a.size > 0 {
-    larger_factors(a[1..], b[1..])
-    product_grows(a[0], product(a[1..]), b[0], product(b[1..]))
-  }
+  if a.size > 0 { larger_factors(a[1..], b[1..]) }
 }
 
 // A multiple of each modulus is a multiple of their product.

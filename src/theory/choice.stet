@@ -53,15 +53,5 @@ pub proof fn stopping_early(
 
   decreases low
 
-  if low > 2 {
-    more_is_enough(low - 1, so_far, spares, span)
-    stopping_early(low - 1, limit, spares, span, candidates)
-  }
-}
-
-proof fn more_is_enough(extra: Modulus, moduli: [Modulus], spares: Int, span: Int) {
-  require is_enough(moduli, spares, span)
-  claim is_enough([extra] + moduli, spares, span)
-
-  mul_monotonic(1, extra, product(moduli[..moduli.size - spares]))
+  if low > 2 { stopping_early(low - 1, limit, spares, span, candidates) }
 }

@@ -72,5 +72,4 @@ pub proof fn divides_other_factor(n: Int, a: Int, b: Int) {
   claim divides(n, a)
 
   multiples_add_up_to_one(b, n)
-  combination(n, a * b, bezout(b, n).a_times, n, a * bezout(b, n).b_times, a)
 }

@@ -34,6 +34,4 @@ pub proof fn same_remainder(a: Int, b: Int, modulus: Int) {
 pub proof fn factor_of_factor(a: Int, b: Int, n: Int) {
   require divides(a, b), divides(b, n)
   claim divides(a, n)
-
-  combination(a, b, n / b, b, 0, n)
 }

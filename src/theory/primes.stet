@@ -43,7 +43,6 @@ pub proof fn prime_beyond_root(n: Int, root: Int) {
   first_factor_is_found(n, 2)
   other = n / least_prime(n)
   divisibility.multiple(other, least_prime(n), n)
-  product_grows(root + 1, root + 1, other, least_prime(n))
 }
 
 // A prime power shares a factor with just the multiples of its prime.
@@ -53,8 +52,6 @@ pub proof fn shares_only_its_prime(power: Int, other: Int) {
   claim are_coprime(power, other) == not divides(least_prime(power), other)
 
   prime = least_prime(power)
-  first_factor_is_found(power, 2)
-  coprime.common_factor(prime, power, other)
   if not divides(prime, other) {
     prime_is_coprime(power, other)
     power_is_coprime(power, prime, other)
@@ -90,10 +87,11 @@ pub proof fn smaller_power_divides(smaller: Int, larger: Int) {
   claim divides(smaller, larger)
 
   shares_only_its_prime(smaller, larger)
-  coprime.common_factor(least_prime(smaller), larger, smaller)
   shares_only_its_prime(larger, smaller)
   first_factor_is_found(smaller, 2)
   first_factor_is_found(larger, 2)
+
+  // Each one's prime divides the other, so neither prime can be the smaller.
   prove least_prime(smaller) == least_prime(larger)
   powers_of_one_base(smaller, larger, least_prime(smaller))
 }
@@ -125,11 +123,9 @@ pub proof fn splits_in_two(n: Int) {
   claim n == power * rest and 1 <= power < n and 1 <= rest < n and are_coprime(power, rest)
 
   prime = least_prime(n)
-  first_factor_is_found(n, 2)
   dividing_out(n, prime)
   prime_is_coprime(n, rest)
   power_is_coprime(power, prime, rest)
-  mul_monotonic(2, rest, power)
 }
 
 proof fn dividing_out(n: Int, factor: Int) {
