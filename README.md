@@ -42,19 +42,35 @@ In demo/main.stet, six workers total an invoice from one part each. Build it wit
 - **The promise is about the number that you decode.** A part that's bad in any operand can be bad in the result, so faults in different positions add up.
 - **Bounds and positions are believed.** The spares only protect the remainders. If bounds that you pass back in are too narrow, an overflow can get through.
 - **More wrong parts than promised can look like another number's,** and then that number comes back. Spares for missing parts make this rarer, while they're unused. Parts aren't secret or signed.
-- **Time grows with the square of the number of parts,** and faster when many are wrong. Decoding took about 2 microseconds for 64 bits with one part wrong, 14 ms for 4,096 bits with 50 wrong, and over a second with 200 wrong parts of 64 bits. Picking 3,000 moduli took 3 seconds, so make a scheme once.
+- **Time grows with the square of the number of parts,** and faster when many are wrong. Decoding took about 2 microseconds for 64 bits with one part wrong, 14 ms for 4,096 bits with 50 wrong, and over a second with 200 wrong parts of 64 bits. Picking 3,000 moduli took 3 seconds, so make a scheme once. Nothing caps the range or the counts of faults at a size that's quick, so limit any that come from untrusted input.
 
 ## What's proved
 These hold for integers of any size, and for every scheme.
-- With no more missing or wrong parts than promised, `decode` returns the exact integer, and names just the missing and the wrong parts.
-- Whatever the damage, `decode` only returns a number that's within the bounds and that the promised faults would explain. It always ends, and doesn't panic, given enough memory and stack.
-- Encoding gives the value's true remainders. A sum, difference or product has the right remainder wherever both operands did, whether it's worked out whole or a part at a time.
-- A result's bounds are the tightest that its operands' bounds allow. Operands of one scheme (and for parts, one position) are refused exactly when some values within their bounds would leave the protected range.
-- Splitting a number and gathering its parts lose, move and invent no remainder.
-- The moduli have no common factors, and their remainders fit the width.
 
-The proofs rely on the claims of Stet's `big` library.
+**Making a scheme**
+- The moduli have no common factors, and their remainders fit the width.
+- They're exactly those that the rule in src/theory/choice.stet gives, which looks only at the range's size, the width and the number of spares.
+- A scheme is refused only if no moduli that fit both the width and an Int would do, and then with `:parts_too_narrow`. Moduli would do if they had no common factors, and could tell the range's numbers apart without their spares.
+
+**Encoding and arithmetic**
+- Encoding gives the value's true remainders. A sum, difference or product has the right remainder wherever both operands did, whether it's worked out whole or a part at a time.
+- Whatever the operands held, each remainder of a result is the sum, difference or product of the two in its position, reduced by its modulus. So it fits the width. It's missing just where either operand's was.
+- A result's bounds are the tightest that its operands' bounds allow. Operands of one scheme (and for parts, one position) are refused exactly when some values within their bounds would leave the protected range.
+
+**Splitting and gathering**
+- They lose, move and invent no remainder. Splitting lists each part once, in order.
+- Gathered bounds are the smallest that cover every part's, or the protected range if there are no parts.
+- A number that's split and gathered is equal to the original, unless all of its parts were missing.
+
+**Decoding**
+- With no more missing or wrong parts than promised, `decode` returns the exact integer, if that's within the bounds, and names just the missing and the wrong parts.
+- Whatever the damage, `decode` only returns a number that's within the bounds and that the promised faults would explain.
+
+Each of those calls always ends, and doesn't panic, given enough memory and stack. No proof says how long one takes. The proofs rely on the claims of Stet's standard library and of its `big` library.
 
 ## What's only tested
-- Which moduli are picked, and that a scheme is only refused if no moduli of its width would do. That's compared with a full search, for parts of up to 4 bits.
-- Which `Refusal` a refused call fails with.
+- That the rule for picking moduli is still the one that stored parts were made with. tests/stored.tests pins a whole list for each width from 7 to 62 bits, and reads stored parts of 16 and 32 bits.
+- Which `Refusal` the other calls fail with and what it holds, and the words of each failure.
+
+## What's checked at run time
+- A width below 1, or a count of faults that's negative or above 2^56, doesn't fit its type. That's a panic in the caller, and not a `Refusal`.
