@@ -2,7 +2,7 @@
 import big { Integer }
 import ./theory/choice { chosen, scanned, taken }
 import ./theory/coprime { are_coprime }
-import ./theory/primes { has_one_prime, least_prime, without_factor }
+import ./theory/primes { has_one_prime, least_prime }
 
 pub type Modulus = Int where it >= 2
 
