@@ -8,6 +8,22 @@ test "parts can arrive in any order, twice or not at all" {
   expect gathered.parts().map(part => part.index) == [0, 1, 3, 4, 5]
 }
 
+test "a part that's garbled, and also arrives intact, is just one wrong part" {
+  number = Encoded(byte_scheme(), 1000, Range(0, 5000))
+  var parts = number.parts()
+  parts.insert(each(0, 6), Part(byte_scheme(), 5, 7, number.bounds))
+  expect Encoded.from_parts(byte_scheme(), parts).decode()
+    == Decoded { value: Integer.from_int(1000), missing: [], wrong: [5] }
+}
+
+test "a part that arrives in another's position leaves one missing and one wrong" {
+  number = Encoded(byte_scheme(), 1000, Range(0, 5000))
+  var parts = number.parts()
+  parts[5] = Part(byte_scheme(), 4, parts[5].remainder, number.bounds)
+  expect Encoded.from_parts(byte_scheme(), parts).decode()
+    == Decoded { value: Integer.from_int(1000), missing: [5], wrong: [4] }
+}
+
 test "a holder that skipped a sum is named, and its narrow bounds aren't believed" {
   nine = Encoded(byte_scheme(), 9, Range(0, 9))
   lazy = each(0..6)
