@@ -48,7 +48,6 @@ test "arithmetic reduces a remainder that's negative or too large, even when it 
 }
 
 data Step { operation: Operation, operand: i8, noise: Int }
-type Place = Int where 0 <= it < 6
 
 test "a calculation survives a part that's lost and one that's always garbled" (
   steps: List<Step>,

@@ -1,5 +1,8 @@
 import ./scheme { Faults }
 
+// A position in a scheme of six parts.
+type Place = Int where 0 <= it < 6
+
 // Its moduli are 241, 247, 251, 253, 255 and 256.
 fn byte_scheme() -> Scheme {
   Scheme(Range(-1_000_000, 1_000_000), 8, Faults { missing: 1, wrong: 1 })

@@ -93,6 +93,29 @@ pub proof fn gathering_undoes_splitting(number: Encoded) {
   gathered.bounds.high.equals_by_value(number.bounds.high)
 }
 
+// The promise holds for parts as they arrive, in any order and however often. A position counts as
+// wrong if any of its copies is.
+pub proof fn gathering_keeps_the_promise(scheme: Scheme, parts: [Part], x: Integer) {
+  spec positions = range_list(0, scheme.moduli.size)
+  spec missing = positions.filter(index => not has_copy(parts, index))
+  spec wrong = positions.filter(index => has_wrong_copy(parts, index, x.value()))
+
+  require every part in parts { part.scheme == scheme }
+  require any part in parts { part.bounds.holds(x.value()) }
+  require missing.size <= scheme.faults.missing, wrong.size <= scheme.faults.wrong
+
+  spec decoded = Encoded.from_parts(scheme, parts).decode()
+  claim decoded.value.value() == x.value() and decoded.missing == missing and decoded.wrong == wrong
+}
+
+spec fn has_copy(parts: [Part], index: Int) -> Bool {
+  any part in parts { part.index == index }
+}
+
+spec fn has_wrong_copy(parts: [Part], index: Int, x: Int) -> Bool {
+  any part in parts { part.index == index and not part.is_right(x) }
+}
+
 // Whether each end of `bounds` is that end of some part's bounds.
 spec fn has_ends_from(bounds: Range, parts: [Part]) -> Bool {
   any part in parts { part.bounds.low.value() == bounds.low.value() }

@@ -1,3 +1,4 @@
+import random
 import ./scheme { Faults }
 
 test "parts can arrive in any order, twice or not at all" {
@@ -22,6 +23,27 @@ test "a part that arrives in another's position leaves one missing and one wrong
   parts[5] = Part(byte_scheme(), 4, parts[5].remainder, number.bounds)
   expect Encoded.from_parts(byte_scheme(), parts).decode()
     == Decoded { value: Integer.from_int(1000), missing: [5], wrong: [4] }
+}
+
+test "two faulty holders can't stop recovery, whatever they send and however often" (
+  value: i16,
+  faulty: [Place; 2],
+  noise: [List<i8>; 2],
+  seed: u64,
+) {
+  scheme = Scheme(Range(-32_768, 32_767), 9, Faults { wrong: 2 })
+  right = Encoded(scheme, value, scheme.range).parts()
+  var parts = copy right, wrong = List<Int>(), rng = random.new(seed)
+  for holder, index in faulty {
+    for offset in noise[holder] {
+      parts.push(Part(scheme, index, right[index].remainder + offset, scheme.range))
+      if offset != 0 { wrong.push_unique(index) }
+    }
+  }
+
+  rng.shuffle(edit parts)
+  expect Encoded.from_parts(scheme, parts).decode()
+    == Decoded { value: Integer.from_int(value), missing: [], wrong: wrong.sorted() }
 }
 
 test "a holder that skipped a sum is named, and its narrow bounds aren't believed" {
