@@ -19,4 +19,5 @@
 - A remainder that's negative, or isn't below its modulus, is a wrong part and not a refusal. Arithmetic reduces it.
 - A part that's missing from either operand is missing from the result, even in a product with 0.
 - Operands' bounds are taken as unrelated, so `x.sub(x)` doesn't have the bounds 0 to 0.
-- Gathering accepts a part twice, but refuses two different remainders for one position. The gathered bounds are the smallest that cover those of every part, or the whole protected range if there are no parts.
+- If copies disagree in more positions than may be wrong, gathering refuses with the lowest of those positions.
+- The gathered bounds are the smallest that cover those of every part, or the whole protected range if there are no parts.

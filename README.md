@@ -32,7 +32,7 @@ In demo/main.stet, six workers total an invoice from one part each. Build it wit
 | `Encoded(scheme, value, bounds)` | Encodes an Int. `Encoded.from_big` takes a `big.Integer`. |
 | `a.add(b)`, `a.sub(b)`, `a.mul(b)` | Work on two encoded numbers, or on two parts in the same position. |
 | `number.remainders`, `Encoded.from_remainders(scheme, remainders, bounds)` | Go to and from a plain list, which has `none` for a missing part. |
-| `number.parts()`, `Encoded.from_parts(scheme, parts)` | Go to and from separate `Part`s, which may come back in any order. |
+| `number.parts()`, `Encoded.from_parts(scheme, parts)` | Go to and from separate `Part`s, which may come back in any order, and more than once. A position whose copies disagree counts as one wrong part, and holds -1. |
 | `Part(scheme, index, remainder, bounds)` | Rebuilds a part from its fields, after it was sent or stored. |
 | `number.decode()` | Returns the `value` as a `big.Integer`, and the positions of the `missing` and `wrong` parts, counting from 0. |
 
@@ -58,12 +58,14 @@ These hold for integers of any size, and for every scheme.
 - A result's bounds are the tightest that its operands' bounds allow. Operands of one scheme (and for parts, one position) are refused exactly when some values within their bounds would leave the protected range.
 
 **Splitting and gathering**
-- They lose, move and invent no remainder. Splitting lists each part once, in order.
+- They lose, move and invent no remainder, except that a position whose copies disagree holds -1. Splitting lists each part once, in order.
+- Parts of the right scheme are refused just when their copies disagree in more positions than may be wrong.
 - Gathered bounds are the smallest that cover every part's, or the protected range if there are no parts.
 - A number that's split and gathered is equal to the original, unless all of its parts were missing.
 
 **Decoding**
 - With no more missing or wrong parts than promised, `decode` returns the exact integer, if that's within the bounds, and names just the missing and the wrong parts.
+- That holds for gathered parts too, in any order and with repeats, if the integer is within any one part's bounds. A position counts as wrong if any of its copies is.
 - Whatever the damage, `decode` only returns a number that's within the bounds and that the promised faults would explain.
 
 Each of those calls always ends, and doesn't panic, given enough memory and stack. No proof says how long one takes. The proofs rely on the claims of Stet's standard library and of its `big` library.

@@ -1,6 +1,6 @@
 import ./range { Range }
 
-// Why a request was turned down. None of these says that a number is damaged.
+// Why a request was turned down. Only `:conflicting_parts` can mean that a number is damaged.
 pub type Refusal =
   | parts_too_narrow
   | empty_range

@@ -27,18 +27,20 @@ pub fn Encoded.parts(self) -> List<Part> {
 
 // Gathers the parts that have arrived, in any order. The rest are missing.
 //
+// If copies of a part disagree, one of them is wrong, so that position becomes a wrong part. It's
+// only refused if more positions are disputed than may be wrong, as when two numbers were mixed.
+//
 // A faulty holder may have the wrong bounds too, as when it skipped a sum. So the result's bounds
 // cover those of every part, and are true if any one part's are.
 pub fn Encoded.from_parts(scheme: Scheme, parts: [Part]) -> Encoded fails Refusal {
   claim succeeds == fit_together(scheme, parts)
   claim if succeeds {
-    result.scheme == scheme
-      and every part in parts { result.has_part(part) and result.bounds.covers(part.bounds) }
+    result.scheme == scheme and every part in parts { result.bounds.covers(part.bounds) }
   }
 
   claim if succeeds {
-    every index in 0..scheme.moduli.size {
-      result.is_missing(index) or any part in parts { part.index == index }
+    every index, held in result.remainders {
+      if is_disputed(parts, index) { held == -1 } else { is_some_copy(held, parts, index) }
     }
   }
 
@@ -55,27 +57,58 @@ pub fn Encoded.from_parts(scheme: Scheme, parts: [Part]) -> Encoded fails Refusa
   claim never panics
 
   if parts.any(part => part.scheme != scheme) { fail :different_schemes }
+
+  // Decoding can't be left to count these, since arithmetic would make them agree on some number.
+  disputed = find_disputed(parts, scheme.moduli.size)
+  if disputed.size > scheme.faults.wrong { fail :conflicting_parts(disputed[0]) }
+
   var remainders = List<Int?>.filled(scheme.moduli.size, none)
   var bounds = if parts.is_empty() { scheme.range } else { parts[0].bounds }
   for at, part in parts {
-    invariant every done in parts[..at] {
-      remainders[done.index] == done.remainder and bounds.covers(done.bounds)
-    }
-
-    invariant every index, held in remainders {
-      held is none or any done in parts[..at] { done.index == index }
-    }
-
-    // Two numbers' parts may have been mixed, and keeping either would quietly lose the other.
-    if remainders[part.index] is some(earlier) and earlier != part.remainder {
-      fail :conflicting_parts(part.index)
-    }
+    invariant every done in parts[..at] { bounds.covers(done.bounds) }
+    invariant every index, held in remainders { is_some_copy(held, parts[..at], index) }
 
     remainders[part.index] = part.remainder
     bounds = hull(bounds, part.bounds)
   }
 
+  for at, index in disputed {
+    invariant every place, held in remainders {
+      if disputed[..at].has(place) { held == -1 } else { is_some_copy(held, parts, place) }
+    }
+
+    // No number has this remainder, so decoding names the part as wrong.
+    remainders[index] = -1
+  }
+
   Encoded { scheme, remainders, bounds }
+}
+
+// Returns the positions whose copies disagree, in order.
+fn find_disputed(parts: [Part], part_count: Size) -> List<Int> {
+  proved require every part in parts { part.index < part_count }
+  claim result == disputed_before(parts, part_count)
+
+  var seen = List<Int?>.filled(part_count, none), disputes = List.filled(part_count, false)
+  for at, part in parts {
+    invariant every index, held in seen { is_some_copy(held, parts[..at], index) }
+    invariant every index, dispute in disputes { dispute == is_disputed(parts[..at], index) }
+
+    if seen[part.index] is some(earlier) and earlier != part.remainder {
+      disputes[part.index] = true
+    }
+
+    seen[part.index] = part.remainder
+  }
+
+  var disputed = List<Int>()
+  for index, dispute in disputes {
+    invariant disputed == disputed_before(parts, index)
+
+    if dispute { disputed.push(index) }
+  }
+
+  disputed
 }
 
 // A number that's split and gathered is just as it was, so it can go into the same operations. It
@@ -106,6 +139,28 @@ pub proof fn gathering_keeps_the_promise(scheme: Scheme, parts: [Part], x: Integ
 
   spec decoded = Encoded.from_parts(scheme, parts).decode()
   claim decoded.value.value() == x.value() and decoded.missing == missing and decoded.wrong == wrong
+
+  disputed_parts_are_wrong(scheme, parts, x.value(), scheme.moduli.size)
+  gathered = Encoded.from_parts(scheme, parts)
+  prove every index in 0..scheme.moduli.size {
+    gathered.is_missing(index) == not has_copy(parts, index)
+  }
+
+  prove every index in 0..scheme.moduli.size {
+    gathered.is_wrong(index, x.value()) == has_wrong_copy(parts, index, x.value())
+  }
+
+  prove gathered.missing_parts() == missing
+  prove gathered.wrong_parts(x.value()) == wrong
+  prove gathered.stands_for(x.value())
+}
+
+proof fn disputed_parts_are_wrong(scheme: Scheme, parts: [Part], x: Int, end: Int) {
+  require 0 <= end, every part in parts { part.scheme == scheme }
+  claim disputed_before(parts, end).size
+    <= range_list(0, end).filter(index => has_wrong_copy(parts, index, x)).size
+
+  if end > 0 { disputed_parts_are_wrong(scheme, parts, x, end - 1) }
 }
 
 spec fn has_copy(parts: [Part], index: Int) -> Bool {
@@ -127,9 +182,25 @@ spec fn Encoded.has_part(self, part: Part) -> Bool {
   @remainders.get(part.index) is some(some(remainder)) and remainder == part.remainder
 }
 
-// Whether all the parts are of this scheme, and no two put different remainders in one place.
-spec fn fit_together(scheme: Scheme, parts: [Part]) -> Bool {
-  every a in parts {
-    a.scheme == scheme and every b in parts { a.index != b.index or a.remainder == b.remainder }
+// Whether two of the parts put different remainders in this position.
+spec fn is_disputed(parts: [Part], index: Int) -> Bool {
+  any a in parts {
+    a.index == index and any b in parts { b.index == index and a.remainder != b.remainder }
   }
+}
+
+spec fn disputed_before(parts: [Part], end: Int) -> [Int] {
+  range_list(0, end).filter(index => is_disputed(parts, index))
+}
+
+// Whether `held` is the remainder of some part in this position, or is none for want of one.
+spec fn is_some_copy(held: Int?, parts: [Part], index: Int) -> Bool {
+  remainder = held else return not has_copy(parts, index)
+  any part in parts { part.index == index and part.remainder == remainder }
+}
+
+// Whether all the parts are of this scheme, and dispute no more positions than may be wrong.
+spec fn fit_together(scheme: Scheme, parts: [Part]) -> Bool {
+  every part in parts { part.scheme == scheme }
+    and disputed_before(parts, scheme.moduli.size).size <= scheme.faults.wrong
 }

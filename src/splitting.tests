@@ -46,6 +46,19 @@ test "two faulty holders can't stop recovery, whatever they send and however oft
     == Decoded { value: Integer.from_int(value), missing: [], wrong: wrong.sorted() }
 }
 
+test "a disputed part goes through arithmetic, and more disputes than promised are refused" {
+  scheme = byte_scheme()
+  number = Encoded(scheme, 1000, Range(0, 1000))
+  parts = number.parts() + [Part(scheme, 4, 7, number.bounds)]
+  gathered = Encoded.from_parts(scheme, parts)
+  expect gathered.remainders == [36, 12, 247, 241, -1, 232]
+  expect gathered.mul(number).decode()
+    == Decoded { value: Integer.from_int(1_000_000), missing: [], wrong: [4] }
+
+  second = Part(scheme, 2, each(-1, 7), number.bounds)
+  expect Encoded.from_parts(scheme, parts + [second]) fails :conflicting_parts(2)
+}
+
 test "a holder that skipped a sum is named, and its narrow bounds aren't believed" {
   nine = Encoded(byte_scheme(), 9, Range(0, 9))
   lazy = each(0..6)

@@ -40,7 +40,7 @@ expect "{Damage.too_many_missing}" == "more parts are missing than the scheme to
 expect "{Damage.too_many_wrong}" == "more parts are wrong than the scheme tolerates"
 
 test "a conflict is reported by the part's position, and not by its place in the list" {
-  scheme = small_scheme()
+  scheme = Scheme(Range(0, 1000), 8, Faults { missing: 2 })
   parts = [Part(scheme, 3, 1, scheme.range), Part(scheme, 3, 2, scheme.range)]
   expect Encoded.from_parts(scheme, parts) fails :conflicting_parts(3)
 }
