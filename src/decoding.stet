@@ -48,6 +48,9 @@ pub fn Encoded.decode(self) -> Decoded fails Damage {
   claim terminates
   claim never panics except ["deep recursion"]
 
+  // Guesses are the slow part, and no damage causes more than the promised wrong parts would.
+  claim correction.best_guess.calls.size <= @scheme.faults.wrong + 1
+
   // An answer never takes more damage than promised to explain, and just its faults are named.
   claim if succeeds { @stands_for(result.value.value()) }
   claim if succeeds { result.missing == @missing_parts() }
