@@ -126,6 +126,22 @@ proof fn sure_point_is_decisive(number: Encoded, x: Int) {
   votes.right_votes_win(number.scheme.moduli, number.votes_on(x), needed)
 }
 
+// It never takes more than the needed parts, and two for each wrong one that was promised.
+proof fn sure_point_comes_soon(number: Encoded, x: Int, end: Int) {
+  require 0 <= end <= number.remainders.size
+
+  spec most = number.scheme.needed_parts() + 2 * number.scheme.faults.wrong
+  claim if number.stands_for(x) and end < number.sure_point(x) {
+    end - number.count(:missing, 0, end) < most
+  }
+
+  votes.lead_is_short_before(number.votes_on(x), number.scheme.needed_parts(), 0, end)
+  votes.tally_grows(number.votes_on(x), :wrong, end, number.remainders.size)
+  counts_match_faults(number, x, end)
+  counts_match_faults(number, x, number.remainders.size)
+  present_parts_are_right_or_wrong(number, x, end)
+}
+
 spec fn Encoded.origin(self, x: Int, end: Int) -> Origin {
   Origin {
     value: x,

@@ -102,6 +102,21 @@ proof fn win_from(moduli: [Modulus], votes: [Vote], needed: Int, capacity: Int, 
   }
 }
 
+pub proof fn lead_is_short_before(votes: [Vote], needed: Int, start: Int, end: Int) {
+  require start <= end
+  claim if end < decisive_point(votes, needed, start) { lead(votes, end) < needed }
+  decreases end - start
+
+  if start < end { lead_is_short_before(votes, needed, start + 1, end) }
+}
+
+pub proof fn tally_grows(votes: [Vote], kind: Vote, start: Int, end: Int) {
+  require 0 <= start <= end
+  claim tally(votes, kind, start) <= tally(votes, kind, end)
+
+  if start < end { tally_grows(votes, kind, start, end - 1) }
+}
+
 proof fn lead_grows_slowly(votes: [Vote], start: Int, end: Int) {
   require 0 <= start <= end
   claim lead(votes, end) <= lead(votes, start) + end - start
