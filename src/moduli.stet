@@ -84,7 +84,8 @@ fn scan(limit: Modulus, spares: Int, span: Integer, candidates: Candidates) -> L
 fn shares_no_factor(candidate: Modulus, moduli: [Modulus]) -> Bool {
   claim result == every modulus in moduli { are_coprime(candidate, modulus) }
 
-  moduli.all(modulus => candidate.gcd(modulus) == 1)
+  // The largest were taken first, so they have the small primes, which rule out most candidates.
+  moduli.find_last_where(modulus => candidate.gcd(modulus) != 1) is none
 }
 
 // Trial division is quick enough, since this only runs after a scan has been through every number.
