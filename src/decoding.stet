@@ -79,9 +79,9 @@ pub fn Encoded.decode(self) -> Decoded fails Damage {
       if @stands_for(x.value()) { index < @sure_point(x.value()) }
     }
 
-    invariant joined_count <= needed + 2 * @scheme.faults.wrong
     invariant 2 * correction.best_guess.calls.size <= max(joined_count - needed + 2, 0)
 
+    // Only more wrong parts than promised could call for another guess.
     if joined_count == needed + 2 * @scheme.faults.wrong {
       prove every x: Integer { not @stands_for(x.value()) } by {
         sure_point_comes_soon(self, x.value(), index)

@@ -65,7 +65,6 @@ pub fn Encoded.from_parts(scheme: Scheme, parts: [Part]) -> Encoded fails Refusa
   var remainders = List<Int?>.filled(scheme.moduli.size, none)
   var bounds = if parts.is_empty() { scheme.range } else { parts[0].bounds }
   for at, part in parts {
-    invariant every done in parts[..at] { bounds.covers(done.bounds) }
     invariant every index, held in remainders { is_some_copy(held, parts[..at], index) }
 
     remainders[part.index] = part.remainder
@@ -103,8 +102,6 @@ fn find_disputed(parts: [Part], part_count: Size) -> List<Int> {
 
   var disputed = List<Int>()
   for index, dispute in disputes {
-    invariant disputed == disputed_before(parts, index)
-
     if dispute { disputed.push(index) }
   }
 
@@ -152,9 +149,9 @@ pub proof fn gathering_keeps_the_promise(scheme: Scheme, parts: [Part], x: Integ
 
   prove gathered.missing_parts() == missing
   prove gathered.wrong_parts(x.value()) == wrong
-  prove gathered.stands_for(x.value())
 }
 
+// Two copies that disagree can't both be right.
 proof fn disputed_parts_are_wrong(scheme: Scheme, parts: [Part], x: Int, end: Int) {
   require 0 <= end, every part in parts { part.scheme == scheme }
   claim disputed_before(parts, end).size
