@@ -3,6 +3,9 @@
 ## Open questions
 - **Should decoding try harder than it promised?** Spares that were meant for missing parts could correct more wrong ones, and the other way round. That would also turn more heavy damage into a wrong answer, so decoding refuses anything past either count.
 - **Where does "how large they could be" start from?** The caller gives bounds with each number. The value itself would make the parts pointless, and the whole protected range would refuse the first sum. The spares don't protect the bounds, or a part's position.
+- **Should gathering outvote a part's bounds?** It takes the widest, which never lets an overflow through. But one faulty holder can then have later arithmetic refused, and isn't named if its remainder is right. A vote would need a rule for honest holders whose bounds differ.
+- **Should arithmetic keep an impossible remainder wrong?** It reduces one, so that every result fits the width. But past the promise, that can turn damage that decoding would have refused into a clean answer.
+- **Should parts share their scheme and bounds?** Each has a copy, so splitting into thousands takes hundreds of megabytes. Sharing them by `Frozen` would change two public fields' types, and break callers' comparisons such as `part.bounds == range`.
 
 ## Rules that always hold
 1. With no more missing or wrong parts than I was promised, I get my exact integer back.

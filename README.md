@@ -40,9 +40,11 @@ In demo/main.stet, six workers total an invoice from one part each. Build it wit
 
 ## What to watch for
 - **The promise is about the number that you decode.** A part that's bad in any operand can be bad in the result, so faults in different positions add up.
-- **Bounds and positions are believed.** The spares only protect the remainders. If bounds that you pass back in are too narrow, an overflow can get through.
-- **More wrong parts than promised can look like another number's,** and then that number comes back. Spares for missing parts make this rarer, while they're unused. Parts aren't secret or signed.
-- **Time grows with the square of the number of parts,** and faster when many are wrong. Decoding took about 2 microseconds for 64 bits with one part wrong, 14 ms for 4,096 bits with 50 wrong, and over a second with 200 wrong parts of 64 bits. Picking 3,000 moduli took 3 seconds, so make a scheme once. Nothing caps the range or the counts of faults at a size that's quick, so limit any that come from untrusted input.
+- **Bounds and positions are believed.** The spares only protect the remainders. If bounds that you pass back in are too narrow, an overflow can get through, and even intact parts can fail with `:too_many_wrong`. One part whose bounds are too wide widens the gathered number's, so later arithmetic may be refused. A part that arrives in another's position can leave one missing and one wrong.
+- **Missing and wrong parts are counted separately.** `Faults { wrong: 1 }` tolerates no missing part.
+- **More wrong parts than promised can look like another number's,** and then that number comes back. Spares for missing parts make this rarer, while they're unused. A list that was wiped to zeros reads as 0. Arithmetic reduces remainders that are out of range, so a list that's all -1 goes into a sum as the number -1: mark a missing part with `none`. Parts aren't secret or signed.
+- **Time grows with the square of the number of parts,** and faster when many are wrong. Decoding took about 2 microseconds for 64 bits with one part wrong, 14 ms for 4,096 bits with 50 wrong, and over a second with 200 wrong parts of 64 bits. Picking 3,000 moduli took 0.3 seconds, so make a scheme once. Finding that a width has too few took 2 seconds for 16 bits, and 30 for 18. Nothing caps the range or the counts of faults at a size that's quick, so limit any that come from untrusted input.
+- **Each `Part` has its own copy of the scheme and the bounds,** so the memory for `parts()` grows with the square of their number too: 150 MB for 3,000. With that many, use `remainders`.
 
 ## What's proved
 These hold for integers of any size, and for every scheme.
@@ -50,7 +52,7 @@ These hold for integers of any size, and for every scheme.
 **Making a scheme**
 - The moduli have no common factors, and their remainders fit the width.
 - They're exactly those that the rule in src/theory/choice.stet gives, which looks only at the range's size, the width and the number of spares.
-- A scheme is refused only if no moduli that fit both the width and an Int would do, and then with `:parts_too_narrow`. Moduli would do if they had no common factors, and could tell the range's numbers apart without their spares.
+- A scheme is refused only if no moduli that fit both the width and an Int would do, and then with `:parts_too_narrow`. Moduli would do if they had no common factors, outnumbered the spares, and could tell the range's numbers apart without their spares.
 
 **Encoding and arithmetic**
 - Encoding gives the value's true remainders. A sum, difference or product has the right remainder wherever both operands did, whether it's worked out whole or a part at a time.
@@ -66,13 +68,15 @@ These hold for integers of any size, and for every scheme.
 **Decoding**
 - With no more missing or wrong parts than promised, `decode` returns the exact integer, if that's within the bounds, and names just the missing and the wrong parts.
 - That holds for gathered parts too, in any order and with repeats, if the integer is within any one part's bounds. A position counts as wrong if any of its copies is.
-- Whatever the damage, `decode` only returns a number that's within the bounds and that the promised faults would explain.
+- Whatever the damage, `decode` only returns a number that's within the bounds and that the promised faults would explain. That holds because it checks its answer on every call.
+- Whatever the damage, it guesses the number at most once, and once more for each wrong part that was promised. Guessing is the slow step.
 
 Each of those calls always ends, and doesn't panic, given enough memory and stack. No proof says how long one takes. The proofs rely on the claims of Stet's standard library and of its `big` library.
 
 ## What's only tested
 - That the rule for picking moduli is still the one that stored parts were made with. tests/stored.tests pins a whole list for each width from 7 to 62 bits, and reads stored parts of 16 and 32 bits.
 - Which `Refusal` the other calls fail with and what it holds, and the words of each failure.
+- That garbage is refused quickly when there are many spares for missing parts (test/limits.stet).
 
 ## What's checked at run time
 - A width below 1, or a count of faults that's negative or above 2^56, doesn't fit its type. That's a panic in the caller, and not a `Refusal`.
