@@ -17,6 +17,19 @@ test "a part that's garbled, and also arrives intact, is just one wrong part" {
     == Decoded { value: Integer.from_int(1000), missing: [], wrong: [5] }
 }
 
+test "a disputed position holds a copy that was sent, so it still fits in a byte" {
+  number = Encoded(byte_scheme(), 1000, Range(0, 5000))
+  var parts = number.parts()
+  parts.insert(each(0, 6), Part(byte_scheme(), 4, 7, number.bounds))
+  gathered = Encoded.from_parts(byte_scheme(), parts)
+  expect gathered.remainders == [36, 12, 247, 241, 7, 232]
+  expect gathered.parts().map(part => part.remainder) == [36, 12, 247, 241, 7, 232]
+
+  stored = Encoded.from_remainders(byte_scheme(), gathered.remainders, gathered.bounds)
+  expect each(gathered, stored).decode()
+    == Decoded { value: Integer.from_int(1000), missing: [], wrong: [4] }
+}
+
 test "a part that arrives in another's position leaves one missing and one wrong" {
   number = Encoded(byte_scheme(), 1000, Range(0, 5000))
   var parts = number.parts()
