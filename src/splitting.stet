@@ -38,10 +38,9 @@ pub fn Encoded.from_parts(scheme: Scheme, parts: [Part]) -> Encoded fails Refusa
     result.scheme == scheme and every part in parts { result.bounds.covers(part.bounds) }
   }
 
+  // Each remainder is one that was given for its position.
   claim if succeeds {
-    every index, held in result.remainders {
-      if is_disputed(parts, index) { held == -1 } else { is_some_copy(held, parts, index) }
-    }
+    every index, held in result.remainders { is_some_copy(held, parts, index) }
   }
 
   // Bounds that were any wider could refuse a sum that fits.
@@ -121,6 +120,19 @@ pub proof fn gathering_undoes_splitting(number: Encoded) {
 
   gathered.bounds.low.equals_by_value(number.bounds.low)
   gathered.bounds.high.equals_by_value(number.bounds.high)
+}
+
+// If all the copies can be stored as numbers below `limit`, such as 256 for a byte, so can the
+// gathered remainders and the parts that they split into.
+pub proof fn gathering_keeps_the_width(scheme: Scheme, parts: [Part], limit: Int) {
+  require fit_together(scheme, parts), every part in parts { 0 <= part.remainder < limit }
+
+  spec gathered = Encoded.from_parts(scheme, parts)
+  claim every held in gathered.remainders {
+    if held is some(remainder) { 0 <= remainder < limit }
+  }
+
+  claim every part in gathered.parts() { 0 <= part.remainder < limit }
 }
 
 // The promise holds for parts as they arrive, in any order and however often. A position counts as

@@ -59,6 +59,20 @@ test "two faulty holders can't stop recovery, whatever they send and however oft
     == Decoded { value: Integer.from_int(value), missing: [], wrong: wrong.sorted() }
 }
 
+type Disputable = Int where 0 <= it < 4
+
+test "whatever bytes arrive, each gathered remainder is one that was sent for its position" (
+  copies: List<(Disputable, u8)>,
+) {
+  // It tolerates a dispute in every position that's drawn.
+  scheme = Scheme(Range(0, 255), 8, Faults { wrong: 4 })
+  parts = copies.map(((place, byte)) => Part(scheme, place, byte, scheme.range))
+  for index, held in Encoded.from_parts(scheme, parts).remainders {
+    sent = parts.filter(part => part.index == index).map(part => part.remainder)
+    expect if held is some(remainder) { sent.has(remainder) } else { sent.is_empty() }
+  }
+}
+
 test "a disputed part goes through arithmetic, and more disputes than promised are refused" {
   scheme = byte_scheme()
   number = Encoded(scheme, 1000, Range(0, 1000))
