@@ -9,11 +9,13 @@
 
 ## Rules that always hold
 1. With no more missing or wrong parts than I was promised, I get my exact integer back.
-2. The parts that are named as wrong are all the wrong ones, and no others.
+2. The parts that are named as wrong are all the wrong ones, and no others. For gathered parts, those are the positions that had a wrong copy.
 3. Adding or multiplying encoded numbers, together or a part at a time, encodes the true sum or product. Damage to one part never spreads to another.
 4. An operation whose result could leave the protected range is refused, so overflow is never mistaken for damage. One whose result couldn't is never refused for its size.
-5. The moduli have no common factors, and each remainder fits the width that I asked for.
+5. The moduli have no common factors, and each remainder that encoding or arithmetic gives fits the width that I asked for.
 6. Decoding never gives me a number that would take more damage than promised to explain.
+7. Every remainder of a gathered number is one that I gave for that position. So if all that I gave fit the width, all that I get back do.
+8. Within the promise, storing a gathered number's remainders and reading them back still gives my exact integer.
 
 ## Other rules
 - The choice of moduli never changes, since stored parts depend on it. They're taken from the largest that fits downward, and from prime powers alone if that runs out. They're listed in rising order.
@@ -22,5 +24,6 @@
 - A remainder that's negative, or isn't below its modulus, is a wrong part and not a refusal. Arithmetic reduces it.
 - A part that's missing from either operand is missing from the result, even in a product with 0.
 - Operands' bounds are taken as unrelated, so `x.sub(x)` doesn't have the bounds 0 to 0.
+- Two numbers are equal only if the same positions are disputed, since a dispute can change what decoding gives.
 - If copies disagree in more positions than may be wrong, gathering refuses with the lowest of those positions.
 - The gathered bounds are the smallest that cover those of every part, or the whole protected range if there are no parts.

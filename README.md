@@ -32,7 +32,7 @@ In demo/main.stet, six workers total an invoice from one part each. Build it wit
 | `Encoded(scheme, value, bounds)` | Encodes an Int. `Encoded.from_big` takes a `big.Integer`. |
 | `a.add(b)`, `a.sub(b)`, `a.mul(b)` | Work on two encoded numbers, or on two parts in the same position. |
 | `number.remainders`, `Encoded.from_remainders(scheme, remainders, bounds)` | Go to and from a plain list, which has `none` for a missing part. |
-| `number.parts()`, `Encoded.from_parts(scheme, parts)` | Go to and from separate `Part`s, which may come back in any order, and more than once. A position whose copies disagree counts as one wrong part, and holds -1. |
+| `number.parts()`, `Encoded.from_parts(scheme, parts)` | Go to and from separate `Part`s, which may come back in any order, and more than once. A position whose copies disagree is *disputed*, and holds the smallest of them. |
 | `Part(scheme, index, remainder, bounds)` | Rebuilds a part from its fields, after it was sent or stored. |
 | `number.decode()` | Returns the `value` as a `big.Integer`, and the positions of the `missing` and `wrong` parts, counting from 0. |
 
@@ -41,6 +41,7 @@ In demo/main.stet, six workers total an invoice from one part each. Build it wit
 ## What to watch for
 - **The promise is about the number that you decode.** A part that's bad in any operand can be bad in the result, so faults in different positions add up.
 - **Bounds and positions are believed.** The spares only protect the remainders. If bounds that you pass back in are too narrow, an overflow can get through, and even intact parts can fail with `:too_many_wrong`. One part whose bounds are too wide widens the gathered number's, so later arithmetic may be refused. A part that arrives in another's position can leave one missing and one wrong.
+- **A dispute belongs to the gathered number alone.** Decoding that number counts and names a disputed position as wrong, even if the copy that it holds is the right one. In `remainders`, `parts()` and arithmetic, that copy is an ordinary remainder, which from then on is named only if it's wrong. So decode the gathered number itself to learn of every bad copy.
 - **Missing and wrong parts are counted separately.** `Faults { wrong: 1 }` tolerates no missing part.
 - **More wrong parts than promised can look like another number's,** and then that number comes back. Spares for missing parts make this rarer, while they're unused. A list that was wiped to zeros reads as 0. Arithmetic reduces remainders that are out of range, so a list that's all -1 goes into a sum as the number -1: mark a missing part with `none`. Parts aren't secret or signed.
 - **Time grows with the square of the number of parts,** and faster when many are wrong. Decoding took about 2 microseconds for 64 bits with one part wrong, 14 ms for 4,096 bits with 50 wrong, and over a second with 200 wrong parts of 64 bits. Picking 3,000 moduli took 0.3 seconds, so make a scheme once. Finding that a width has too few took 2 seconds for 16 bits, and 30 for 18. Nothing caps the range or the counts of faults at a size that's quick, so limit any that come from untrusted input.
@@ -60,10 +61,12 @@ These hold for integers of any size, and for every scheme.
 - A result's bounds are the tightest that its operands' bounds allow. Operands of one scheme (and for parts, one position) are refused exactly when some values within their bounds would leave the protected range.
 
 **Splitting and gathering**
-- They lose, move and invent no remainder, except that a position whose copies disagree holds -1. Splitting lists each part once, in order.
+- Splitting loses, moves and invents no remainder. It lists each part once, in order.
+- Each gathered remainder is the smallest copy that was given for its position, and is missing only if there was none. So if all the copies fit the width, so do the gathered remainders and the parts that they split into.
 - Parts of the right scheme are refused just when their copies disagree in more positions than may be wrong.
 - Gathered bounds are the smallest that cover every part's, or the protected range if there are no parts.
-- A number that's split and gathered is equal to the original, unless all of its parts were missing.
+- A number that's split and gathered is equal to the original, except that it forgets any dispute. That takes at least one part that isn't missing.
+- Only gathering gives a number a dispute. Encoding, `from_remainders` and arithmetic never do.
 
 **Decoding**
 - With no more missing or wrong parts than promised, `decode` returns the exact integer, if that's within the bounds, and names just the missing and the wrong parts.

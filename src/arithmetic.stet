@@ -65,9 +65,11 @@ pub spec fn is_allowed(operation: Operation, a: Encoded, b: Encoded) -> Bool {
 
 // Whether `answer` encodes the operation's result, whichever numbers `a` and `b` stand for. Its
 // bounds have that result, and each part that's right in both of them is right in it. Right or
-// wrong, each part is below its modulus, and comes from just the two in the same place.
+// wrong, each part is below its modulus, and comes from just the two in the same place. An
+// operand's dispute isn't passed on.
 pub spec fn is_result(answer: Encoded, operation: Operation, a: Encoded, b: Encoded) -> Bool {
   answer.scheme == a.scheme
+    and not answer.has_dispute()
     and answer.bounds.is_reach(operation, a.bounds, b.bounds)
     and every index in 0..a.remainders.size {
       answer.is_missing(index) == (a.is_missing(index) or b.is_missing(index))

@@ -16,9 +16,9 @@ pub Damage is Shown {
   }
 }
 
-// Whether the part at `index` is there, and isn't what encoding `x` would give.
+// Whether the part at `index` is there, and is disputed or isn't what encoding `x` would give.
 pub spec fn Encoded.is_wrong(self, index: Int, x: Int) -> Bool {
-  not @is_missing(index) and not @is_right(index, x)
+  not @is_missing(index) and (@disputed.has(index) or not @is_right(index, x))
 }
 
 pub spec fn Encoded.missing_parts(self) -> [Int] {
@@ -140,7 +140,9 @@ fn Encoded.find_wrong(self, value: Integer) -> List<Int> {
   var wrong = List<Int>()
   for index, part in @remainders {
     remainder = part else continue
-    if remainder != modular.reduce(value, @scheme.moduli[index]) { wrong.push(index) }
+    if remainder != modular.reduce(value, @scheme.moduli[index]) or @disputed.has(index) {
+      wrong.push(index)
+    }
   }
 
   wrong

@@ -2,7 +2,7 @@
 part of encoded
 
 spec fn Encoded.vote(self, index: Int, x: Int) -> Vote {
-  if @is_missing(index) { :missing } else if @is_right(index, x) { :right } else { :wrong }
+  if @is_missing(index) { :missing } else if @is_wrong(index, x) { :wrong } else { :right }
 }
 
 spec fn Encoded.votes_on(self, x: Int) -> [Vote] {

@@ -21,9 +21,18 @@ pub type Encoded {
   pub readonly remainders: List<Int?>,
   // What's known of the number without decoding it.
   pub readonly bounds: Range,
+  // The positions whose copies disagreed, in order, if this number was gathered. Decoding counts
+  // them as wrong. Nothing that's made from the number inherits them.
+  disputed: List<Int> = [],
 } where remainders.size == scheme.moduli.size
   // No encoded number could be outside the protected range.
   claim @scheme.range.covers(@bounds)
+
+// Other packages can't compare a record that has a private field without this.
+pub Encoded is Equal
+
+// Whether this number was gathered from copies that disagreed.
+pub spec fn Encoded.has_dispute(self) -> Bool { not @disputed.is_empty() }
 
 pub spec fn Encoded.is_missing(self, index: Int) -> Bool { @remainders.get(index) is some(none) }
 
@@ -38,6 +47,7 @@ pub spec fn Encoded.is_right(self, index: Int, x: Int) -> Bool {
 pub fn Encoded.new(scheme: Scheme, value: Int, bounds: Range) -> Encoded fails Refusal {
   claim succeeds == (scheme.range.covers(bounds) and bounds.holds(value))
   claim if succeeds { result.scheme == scheme and result.bounds == bounds }
+  claim if succeeds { not result.has_dispute() }
   claim if succeeds {
     every index in 0..scheme.moduli.size { result.is_right(index, value) }
   }
@@ -52,6 +62,7 @@ pub fn Encoded.new(scheme: Scheme, value: Int, bounds: Range) -> Encoded fails R
 pub fn Encoded.from_big(scheme: Scheme, value: Integer, bounds: Range) -> Encoded fails Refusal {
   claim succeeds == (scheme.range.covers(bounds) and bounds.has(value))
   claim if succeeds { result.scheme == scheme and result.bounds == bounds }
+  claim if succeeds { not result.has_dispute() }
   claim if succeeds {
     every index in 0..scheme.moduli.size { result.is_right(index, value.value()) }
   }
@@ -73,6 +84,7 @@ pub fn Encoded.from_big(scheme: Scheme, value: Integer, bounds: Range) -> Encode
 pub fn Encoded.from_remainders(scheme: Scheme, remainders: [Int?], bounds: Range) -> Encoded
     fails Refusal {
   claim succeeds == (scheme.range.covers(bounds) and remainders.size == scheme.moduli.size)
+  claim if succeeds { not result.has_dispute() }
   claim if succeeds {
     result.scheme == scheme and result.remainders == remainders and result.bounds == bounds
   }

@@ -27,8 +27,9 @@ pub fn Encoded.parts(self) -> List<Part> {
 
 // Gathers the parts that have arrived, in any order. The rest are missing.
 //
-// If copies of a part disagree, one of them is wrong, so that position becomes a wrong part. It's
-// only refused if more positions are disputed than may be wrong, as when two numbers were mixed.
+// If copies of a part disagree, their position holds the smallest. One of them is wrong, so
+// decoding this number counts that position as wrong, even if it holds the right one. It's only
+// refused if more positions are disputed than may be wrong, as when two numbers were mixed.
 //
 // A faulty holder may have the wrong bounds too, as when it skipped a sum. So the result's bounds
 // cover those of every part, and are true if any one part's are.
@@ -38,9 +39,19 @@ pub fn Encoded.from_parts(scheme: Scheme, parts: [Part]) -> Encoded fails Refusa
     result.scheme == scheme and every part in parts { result.bounds.covers(part.bounds) }
   }
 
-  // Each remainder is one that was given for its position.
+  // Each remainder is one that was given for its position, and no copy there is smaller.
   claim if succeeds {
     every index, held in result.remainders { is_some_copy(held, parts, index) }
+  }
+
+  claim if succeeds {
+    every part in parts {
+      result.remainders[part.index] is some(held) and held <= part.remainder
+    }
+  }
+
+  claim if succeeds {
+    result.disputed == disputed_before(parts, scheme.moduli.size)
   }
 
   // Bounds that were any wider could refuse a sum that fits.
@@ -57,7 +68,7 @@ pub fn Encoded.from_parts(scheme: Scheme, parts: [Part]) -> Encoded fails Refusa
 
   if parts.any(part => part.scheme != scheme) { fail :different_schemes }
 
-  // Decoding can't be left to count these, since arithmetic would make them agree on some number.
+  // Decoding can't be left to count these, since arithmetic and splitting forget them.
   disputed = find_disputed(parts, scheme.moduli.size)
   if disputed.size > scheme.faults.wrong { fail :conflicting_parts(disputed[0]) }
 
@@ -66,20 +77,11 @@ pub fn Encoded.from_parts(scheme: Scheme, parts: [Part]) -> Encoded fails Refusa
   for at, part in parts {
     invariant every index, held in remainders { is_some_copy(held, parts[..at], index) }
 
-    remainders[part.index] = part.remainder
+    remainders[part.index] = min(remainders[part.index] else part.remainder, part.remainder)
     bounds = hull(bounds, part.bounds)
   }
 
-  for at, index in disputed {
-    invariant every place, held in remainders {
-      if disputed[..at].has(place) { held == -1 } else { is_some_copy(held, parts, place) }
-    }
-
-    // No number has this remainder, so decoding names the part as wrong.
-    remainders[index] = -1
-  }
-
-  Encoded { scheme, remainders, bounds }
+  Encoded { scheme, remainders, bounds, disputed }
 }
 
 // Returns the positions whose copies disagree, in order.
@@ -107,13 +109,15 @@ fn find_disputed(parts: [Part], part_count: Size) -> List<Int> {
   disputed
 }
 
-// A number that's split and gathered is just as it was, so it can go into the same operations. It
+// A number that's split and gathered is just as it was, except that any dispute is forgotten. It
 // takes at least one part to carry the bounds.
 pub proof fn gathering_undoes_splitting(number: Encoded) {
   require any index in 0..number.remainders.size { not number.is_missing(index) }
-  claim Encoded.from_parts(number.scheme, number.parts()) == number
 
-  gathered = Encoded.from_parts(number.scheme, number.parts())
+  spec gathered = Encoded.from_parts(number.scheme, number.parts())
+  claim gathered == Encoded { ..number, disputed: [] }
+  claim if not number.has_dispute() { gathered == number }
+
   prove every index in 0..number.remainders.size {
     gathered.remainders[index] == number.remainders[index]
   }

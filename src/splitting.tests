@@ -34,8 +34,9 @@ test "a part that arrives in another's position leaves one missing and one wrong
   number = Encoded(byte_scheme(), 1000, Range(0, 5000))
   var parts = number.parts()
   parts[5] = Part(byte_scheme(), 4, parts[5].remainder, number.bounds)
-  expect Encoded.from_parts(byte_scheme(), parts).decode()
-    == Decoded { value: Integer.from_int(1000), missing: [5], wrong: [4] }
+  gathered = Encoded.from_parts(byte_scheme(), parts)
+  expect gathered.remainders == [36, 12, 247, 241, 232, none]
+  expect gathered.decode() == Decoded { value: Integer.from_int(1000), missing: [5], wrong: [4] }
 }
 
 test "two faulty holders can't stop recovery, whatever they send and however often" (
@@ -78,7 +79,7 @@ test "a disputed part goes through arithmetic, and more disputes than promised a
   number = Encoded(scheme, 1000, Range(0, 1000))
   parts = number.parts() + [Part(scheme, 4, 7, number.bounds)]
   gathered = Encoded.from_parts(scheme, parts)
-  expect gathered.remainders == [36, 12, 247, 241, -1, 232]
+  expect gathered.remainders == [36, 12, 247, 241, 7, 232]
   expect gathered.mul(number).decode()
     == Decoded { value: Integer.from_int(1_000_000), missing: [], wrong: [4] }
 
