@@ -70,7 +70,8 @@ These hold for integers of any size, and for every scheme.
 
 **Decoding**
 - With no more missing or wrong parts than promised, `decode` returns the exact integer, if that's within the bounds, and names just the missing and the wrong parts.
-- That holds for gathered parts too, in any order and with repeats, if the integer is within any one part's bounds. A position counts as wrong if any of its copies is.
+- That holds for gathered parts too, in any order and with repeats, if the integer is within any one part's bounds. A position counts as wrong if any of its copies is. The exact integer also comes back from the gathered number's remainders and bounds, once they're stored and read back.
+- Whatever the damage, decoding a gathered number counts just the positions that had no copy as missing, and just those that had a wrong copy as wrong.
 - Whatever the damage, `decode` only returns a number that's within the bounds and that the promised faults would explain. That holds because it checks its answer on every call.
 - Whatever the damage, it guesses the number at most once, and once more for each wrong part that was promised. Guessing is the slow step.
 

@@ -154,17 +154,59 @@ pub proof fn gathering_keeps_the_promise(scheme: Scheme, parts: [Part], x: Integ
   claim decoded.value.value() == x.value() and decoded.missing == missing and decoded.wrong == wrong
 
   disputed_parts_are_wrong(scheme, parts, x.value(), scheme.moduli.size)
-  gathered = Encoded.from_parts(scheme, parts)
+  gathering_counts_every_copy(scheme, parts, x.value())
+}
+
+// Within the promise, a gathered number's remainders can be stored and read back.
+pub proof fn storing_keeps_the_promise(scheme: Scheme, parts: [Part], x: Integer) {
+  spec positions = range_list(0, scheme.moduli.size)
+  spec missing = positions.filter(index => not has_copy(parts, index))
+  spec wrong = positions.filter(index => has_wrong_copy(parts, index, x.value()))
+
+  require every part in parts { part.scheme == scheme }
+  require any part in parts { part.bounds.holds(x.value()) }
+  require missing.size <= scheme.faults.missing, wrong.size <= scheme.faults.wrong
+
+  spec gathered = Encoded.from_parts(scheme, parts)
+  spec stored = Encoded.from_remainders(scheme, gathered.remainders, gathered.bounds)
+  claim stored.decode().value.value() == x.value()
+
+  disputed_parts_are_wrong(scheme, parts, x.value(), scheme.moduli.size)
+  gathering_counts_every_copy(scheme, parts, x.value())
+  forgetting_adds_no_fault(gathered, stored, x.value(), scheme.moduli.size)
+  prove stored.stands_for(x.value())
+}
+
+// Whatever the damage, and whichever number decoding tries, the faults that it counts are those of
+// the copies that were given. So which copy a position holds can't change its answer or failure.
+pub proof fn gathering_counts_every_copy(scheme: Scheme, parts: [Part], x: Int) {
+  require fit_together(scheme, parts)
+
+  spec positions = range_list(0, scheme.moduli.size)
+  spec gathered = Encoded.from_parts(scheme, parts)
+  claim gathered.missing_parts() == positions.filter(index => not has_copy(parts, index))
+  claim gathered.wrong_parts(x) == positions.filter(index => has_wrong_copy(parts, index, x))
+
   prove every index in 0..scheme.moduli.size {
     gathered.is_missing(index) == not has_copy(parts, index)
   }
 
   prove every index in 0..scheme.moduli.size {
-    gathered.is_wrong(index, x.value()) == has_wrong_copy(parts, index, x.value())
+    gathered.is_wrong(index, x) == has_wrong_copy(parts, index, x)
   }
+}
 
-  prove gathered.missing_parts() == missing
-  prove gathered.wrong_parts(x.value()) == wrong
+proof fn forgetting_adds_no_fault(number: Encoded, stored: Encoded, x: Int, end: Int) {
+  require 0 <= end <= number.remainders.size, not stored.has_dispute()
+  require stored.scheme == number.scheme, stored.remainders == number.remainders
+
+  spec positions = range_list(0, end)
+  claim positions.filter(index => stored.is_missing(index)).size
+    == positions.filter(index => number.is_missing(index)).size
+  claim positions.filter(index => stored.is_wrong(index, x)).size
+    <= positions.filter(index => number.is_wrong(index, x)).size
+
+  if end > 0 { forgetting_adds_no_fault(number, stored, x, end - 1) }
 }
 
 // Two copies that disagree can't both be right.
