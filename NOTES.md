@@ -1,17 +1,13 @@
 # Notes
 
 ## Open questions
-- **Should decoding try harder than it promised?** Spares that were meant for missing parts could correct more wrong ones, and the other way round. That would also turn more heavy damage into a wrong answer, so decoding refuses anything past either count.
-- **Where does "how large they could be" start from?** The caller gives bounds with each number. The value itself would make the parts pointless, and the whole protected range would refuse the first sum. The spares don't protect the bounds, or a part's position.
-- **Should gathering outvote a part's bounds?** It takes the widest, which never lets an overflow through. But one faulty holder can then have later arithmetic refused, and isn't named if its remainder is right. A vote would need a rule for honest holders whose bounds differ.
-- **Should arithmetic keep an impossible remainder wrong?** It reduces one, so that every result fits the width. But past the promise, that can turn damage that decoding would have refused into a clean answer.
-- **Should parts share their scheme and bounds?** Each has a copy, so splitting into thousands takes hundreds of megabytes. Sharing them by `Frozen` would change two public fields' types, and break callers' comparisons such as `part.bounds == range`.
+None.
 
 ## Rules that always hold
 1. With no more missing or wrong parts than I was promised, I get my exact integer back.
 2. The parts that are named as wrong are all the wrong ones, and no others. For gathered parts, those are the positions that had a wrong copy.
 3. Adding or multiplying encoded numbers, together or a part at a time, encodes the true sum or product. Damage to one part never spreads to another.
-4. An operation whose result could leave the protected range is refused, so overflow is never mistaken for damage. One whose result couldn't is never refused for its size.
+4. If the bounds that I gave are true, an operation whose result could leave the protected range is refused, so overflow is never mistaken for damage. One whose result couldn't is never refused for its size.
 5. The moduli have no common factors, and each remainder that encoding or arithmetic gives fits the width that I asked for.
 6. Decoding never gives me a number that would take more damage than promised to explain.
 7. Every remainder of a gathered number is one that I gave for that position. So if all that I gave fit the width, all that I get back do.
@@ -21,9 +17,8 @@
 - The choice of moduli never changes, since stored parts depend on it. They're taken from the largest that fits downward, and from prime powers alone if that runs out. They're listed in rising order.
 - The moduli depend only on the range's size, the width and the number of spares. So parts can be read under another scheme that divides the same spares differently between missing and wrong ones.
 - A modulus is an Int, so a width above 63 bits gets the moduli of 63.
-- A remainder that's negative, or isn't below its modulus, is a wrong part and not a refusal. Arithmetic reduces it.
+- A remainder that's negative, or isn't below its modulus, is a wrong part and not a refusal.
 - A part that's missing from either operand is missing from the result, even in a product with 0.
 - Operands' bounds are taken as unrelated, so `x.sub(x)` doesn't have the bounds 0 to 0.
 - Two numbers are equal only if the same positions are disputed, since a dispute can change what decoding gives.
 - If copies disagree in more positions than may be wrong, gathering refuses with the lowest of those positions.
-- The gathered bounds are the smallest that cover those of every part, or the whole protected range if there are no parts.

@@ -40,10 +40,12 @@ In demo/main.stet, six workers total an invoice from one part each. Build it wit
 
 ## What to watch for
 - **The promise is about the number that you decode.** A part that's bad in any operand can be bad in the result, so faults in different positions add up.
-- **Bounds and positions are believed.** The spares only protect the remainders. If bounds that you pass back in are too narrow, an overflow can get through, and even intact parts can fail with `:too_many_wrong`. One part whose bounds are too wide widens the gathered number's, so later arithmetic may be refused. A part that arrives in another's position can leave one missing and one wrong.
+- **You give the bounds and positions, and they're believed.** The spares only protect the remainders. If bounds that you pass back in are too narrow, an overflow can get through, and even intact parts can fail with `:too_many_wrong`. A part that arrives in another's position can leave one missing and one wrong.
+- **Gathering takes the bounds that cover every part's, with no vote.** One part whose bounds are too wide widens the gathered number's, so later arithmetic may be refused.
 - **A dispute belongs to the gathered number alone.** Decoding that number counts and names a disputed position as wrong, even if the copy that it holds is the right one. In `remainders`, `parts()` and arithmetic, that copy is an ordinary remainder, which from then on is named only if it's wrong. So decode the gathered number itself to learn of every bad copy.
-- **Missing and wrong parts are counted separately.** `Faults { wrong: 1 }` tolerates no missing part.
-- **More wrong parts than promised can look like another number's,** and then that number comes back. Spares for missing parts make this rarer, while they're unused. A list that was wiped to zeros reads as 0. Arithmetic reduces remainders that are out of range, so a list that's all -1 goes into a sum as the number -1: mark a missing part with `none`. Parts aren't secret or signed.
+- **Decoding doesn't trade spares.** It refuses anything past either count, so `Faults { wrong: 1 }` tolerates no missing part.
+- **More wrong parts than promised can look like another number's,** and then that number comes back. Spares for missing parts make this rarer, while they're unused. A list that was wiped to zeros reads as 0. Parts aren't secret or signed.
+- **Arithmetic reduces an impossible remainder,** which is one that's negative or isn't below its modulus. So a list that's all -1 goes into a sum as the number -1: mark a missing part with `none`.
 - **Time grows with the square of the number of parts,** and faster when many are wrong. Decoding took about 2 microseconds for 64 bits with one part wrong, 14 ms for 4,096 bits with 50 wrong, and over a second with 200 wrong parts of 64 bits. Picking 3,000 moduli took 0.3 seconds, so make a scheme once. Finding that a width has too few took 2 seconds for 16 bits, and 30 for 18. Nothing caps the range or the counts of faults at a size that's quick, so limit any that come from untrusted input.
 - **Each `Part` has its own copy of the scheme and the bounds,** so the memory for `parts()` grows with the square of their number too: 150 MB for 3,000. With that many, use `remainders`.
 
