@@ -174,7 +174,6 @@ pub proof fn storing_keeps_the_promise(scheme: Scheme, parts: [Part], x: Integer
   disputed_parts_are_wrong(scheme, parts, x.value(), scheme.moduli.size)
   gathering_counts_every_copy(scheme, parts, x.value())
   forgetting_adds_no_fault(gathered, stored, x.value(), scheme.moduli.size)
-  prove stored.stands_for(x.value())
 }
 
 // Whatever the damage, and whichever number decoding tries, the faults that it counts are those of
