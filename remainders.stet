@@ -6,11 +6,13 @@ pub module
 must only panic explicitly
 
 import ./src/encoded
+import ./src/layout { Layout }
 import ./src/moduli
 import ./src/parts
 import ./src/range
 import ./src/refusal
 import ./src/scheme
+import ./src/writing
 
 // The moduli for a range, a part width and the faults to tolerate. Start here.
 pub type Scheme = scheme.Scheme
@@ -40,3 +42,18 @@ pub type Refusal = refusal.Refusal
 
 // Why a number couldn't be decoded.
 pub type Damage = encoded.Damage
+
+// What a disk holds for one position of a list: its share, any other bytes, or nothing.
+pub type Slot = writing.Slot
+
+// Writes a list as one share for each position, with the smallest bounds that cover every number's.
+// A position that's missing from all the numbers leaves its slot empty, and one that's missing from
+// only some is refused. FORMAT.md describes the bytes.
+pub fn write_shares(scheme: Scheme, numbers: [Encoded]) -> List<Slot> fails Refusal {
+  writing.write_shares(Layout(scheme), numbers)
+}
+
+// Writes a worker's parts as the share for position `index`, just as `write_shares` would.
+pub fn write_share(scheme: Scheme, index: Int, parts: [Part]) -> List<u8> fails Refusal {
+  writing.write_share(Layout(scheme), index, parts)
+}

@@ -11,6 +11,7 @@ pub type Refusal =
   | different_parts
   | no_such_part(Int)
   | conflicting_parts(Int)
+  | partly_missing(Int)
 
 pub Refusal is Shown {
   fn text(self) -> Text {
@@ -24,6 +25,7 @@ pub Refusal is Shown {
       :different_parts => "parts in different positions can't be combined"
       :no_such_part(index) => "the scheme has no part {index}"
       :conflicting_parts(index) => "part {index} was given twice, with different remainders"
+      :partly_missing(index) => "part {index} is missing from some of the numbers, but not from all"
     }
   }
 }

@@ -31,6 +31,7 @@ test message {
   :different_parts      => "parts in different positions can't be combined"
   :no_such_part(7)      => "the scheme has no part 7"
   :conflicting_parts(2) => "part 2 was given twice, with different remainders"
+  :partly_missing(1)    => "part 1 is missing from some of the numbers, but not from all"
 }
 
 expect message(:could_overflow(Range(-1, 9)))
