@@ -10,6 +10,7 @@ import ./src/layout { Layout }
 import ./src/moduli
 import ./src/parts
 import ./src/range
+import ./src/reading
 import ./src/refusal
 import ./src/scheme
 import ./src/writing
@@ -40,7 +41,7 @@ pub type Decoded = encoded.Decoded
 // Why a request was turned down.
 pub type Refusal = refusal.Refusal
 
-// Why a number couldn't be decoded.
+// Why a number couldn't be decoded, or a list couldn't be read.
 pub type Damage = encoded.Damage
 
 // What a disk holds for one position of a list: its share, any other bytes, or nothing.
@@ -51,6 +52,14 @@ pub type Slot = writing.Slot
 // only some is refused. FORMAT.md describes the bytes.
 pub fn write_shares(scheme: Scheme, numbers: [Encoded]) -> List<Slot> fails Refusal {
   writing.write_shares(Layout(scheme), numbers)
+}
+
+// Reads a list from one slot for each position. An empty slot is a missing part in every number. A
+// share whose heading or size is wrong is spoiled: its position holds 0 in every number, and
+// decoding names it as wrong. It fails if more slots are empty or spoiled than the scheme
+// tolerates.
+pub fn read_shares(scheme: Scheme, slots: [Slot]) -> List<Encoded> fails Refusal | Damage {
+  reading.read_shares(Layout(scheme), slots)
 }
 
 // Writes a worker's parts as the share for position `index`, just as `write_shares` would.

@@ -21,8 +21,9 @@ pub type Encoded {
   pub readonly remainders: List<Int?>,
   // What's known of the number without decoding it.
   pub readonly bounds: Range,
-  // The positions whose copies disagreed, in order, if this number was gathered. Decoding counts
-  // them as wrong. Nothing that's made from the number inherits them.
+  // In order, the positions whose copies disagreed if this number was gathered, or whose shares
+  // were spoiled if it was read. Decoding counts them as wrong. Nothing that's made from the number
+  // inherits them.
   disputed: List<Int> = [],
 } where remainders.size == scheme.moduli.size
   // No encoded number could be outside the protected range.
@@ -31,7 +32,7 @@ pub type Encoded {
 // Other packages can't compare a record that has a private field without this.
 pub Encoded is Equal
 
-// Whether this number was gathered from copies that disagreed.
+// Whether this number was gathered from copies that disagreed, or read with a spoiled share.
 pub spec fn Encoded.has_dispute(self) -> Bool { not @disputed.is_empty() }
 
 pub spec fn Encoded.is_missing(self, index: Int) -> Bool { @remainders.get(index) is some(none) }
@@ -95,4 +96,9 @@ pub fn Encoded.from_remainders(scheme: Scheme, remainders: [Int?], bounds: Range
   scheme.check_protects(bounds)
   if remainders.size != scheme.moduli.size { fail :needs_part_count(scheme.moduli.size) }
   Encoded { scheme, remainders, bounds }
+}
+
+// Returns this number with just these positions disputed.
+internal fn Encoded.with_disputes(take self, take disputed: List<Int>) -> Encoded {
+  Encoded { ..self, disputed }
 }

@@ -12,6 +12,7 @@ pub type Refusal =
   | no_such_part(Int)
   | conflicting_parts(Int)
   | partly_missing(Int)
+  | needs_slot_count(Int)
 
 pub Refusal is Shown {
   fn text(self) -> Text {
@@ -26,6 +27,7 @@ pub Refusal is Shown {
       :no_such_part(index) => "the scheme has no part {index}"
       :conflicting_parts(index) => "part {index} was given twice, with different remainders"
       :partly_missing(index) => "part {index} is missing from some of the numbers, but not from all"
+      :needs_slot_count(count) => "expected {count} slots, with none for each that's empty"
     }
   }
 }
