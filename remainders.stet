@@ -66,3 +66,9 @@ pub fn read_shares(scheme: Scheme, slots: [Slot]) -> List<Encoded> fails Refusal
 pub fn write_share(scheme: Scheme, index: Int, parts: [Part]) -> List<u8> fails Refusal {
   writing.write_share(Layout(scheme), index, parts)
 }
+
+// Reads the share for position `index` alone, and refuses one that's spoiled on its own. It takes
+// the other shares to find a wrong remainder, or to tell that this one is of another list.
+pub fn read_share(scheme: Scheme, index: Int, share: [u8]) -> List<Part> fails Refusal {
+  reading.read_share(Layout(scheme), index, share)
+}

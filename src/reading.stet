@@ -10,6 +10,15 @@ pub fn read_shares(layout: Layout, slots: [Slot]) -> List<Encoded> fails Refusal
   List.filled_by(vote.heading.count, place => read_number(layout, slots, vote, place))
 }
 
+pub fn read_share(layout: Layout, index: Int, share: [u8]) -> List<Part> fails Refusal {
+  if index < 0 or index >= layout.scheme.moduli.size { fail :no_such_part(index) }
+  heading = layout.read_heading(index, share) else fail :spoiled_share
+  List.filled_by(heading.count, place => {
+    remainder = layout.remainder(index, share, place)
+    Part(layout.scheme, index, remainder, heading.bounds) catch _ { never }
+  })
+}
+
 // The list's count and bounds, and the positions of the shares that don't give them.
 pub data Vote { heading: Heading, spoiled: List<Int> }
 

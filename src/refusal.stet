@@ -1,6 +1,6 @@
 import ./range { Range }
 
-// Why a request was turned down. Only `:conflicting_parts` can mean that a number is damaged.
+// Why a request was turned down. Only `:conflicting_parts` and `:spoiled_share` can mean damage.
 pub type Refusal =
   | parts_too_narrow
   | empty_range
@@ -13,6 +13,7 @@ pub type Refusal =
   | conflicting_parts(Int)
   | partly_missing(Int)
   | needs_slot_count(Int)
+  | spoiled_share
 
 pub Refusal is Shown {
   fn text(self) -> Text {
@@ -28,6 +29,7 @@ pub Refusal is Shown {
       :conflicting_parts(index) => "part {index} was given twice, with different remainders"
       :partly_missing(index) => "part {index} is missing from some of the numbers, but not from all"
       :needs_slot_count(count) => "expected {count} slots, with none for each that's empty"
+      :spoiled_share => "the share is damaged, or is for another position, range or set of moduli"
     }
   }
 }

@@ -33,6 +33,7 @@ test message {
   :conflicting_parts(2) => "part 2 was given twice, with different remainders"
   :partly_missing(1)    => "part 1 is missing from some of the numbers, but not from all"
   :needs_slot_count(4)  => "expected 4 slots, with none for each that's empty"
+  :spoiled_share        => "the share is damaged, or is for another position, range or set of moduli"
 }
 
 expect message(:could_overflow(Range(-1, 9)))
