@@ -12,6 +12,7 @@ import ./src/parts
 import ./src/range
 import ./src/reading
 import ./src/refusal
+import ./src/repairing
 import ./src/scheme
 import ./src/writing
 
@@ -47,6 +48,12 @@ pub type Damage = encoded.Damage
 // What a disk holds for one position of a list: its share, any other bytes, or nothing.
 pub type Slot = writing.Slot
 
+// A list's fresh shares, and the positions that have to be rewritten.
+pub type Repaired = repairing.Repaired
+
+// Which number stopped a repair, and why.
+pub type Undecodable = repairing.Undecodable
+
 // Writes a list as one share for each position, with the smallest bounds that cover every number's.
 // A position that's missing from all the numbers leaves its slot empty, and one that's missing from
 // only some is refused. FORMAT.md describes the bytes.
@@ -60,6 +67,13 @@ pub fn write_shares(scheme: Scheme, numbers: [Encoded]) -> List<Slot> fails Refu
 // tolerates.
 pub fn read_shares(scheme: Scheme, slots: [Slot]) -> List<Encoded> fails Refusal | Damage {
   reading.read_shares(Layout(scheme), slots)
+}
+
+// Decodes every number, and gives a fresh share for each position, with the list's bounds. It fails
+// as `read_shares` does, or else at the first number that can't be decoded.
+pub fn repair_shares(scheme: Scheme, slots: [Slot]) -> Repaired
+    fails Refusal | Damage | Undecodable {
+  repairing.repair_shares(Layout(scheme), slots)
 }
 
 // Writes a worker's parts as the share for position `index`, just as `write_shares` would.

@@ -1,5 +1,5 @@
 // What a caller is told when a call fails, including the bounds, counts and positions.
-import remainders { Damage, Encoded, Faults, Part, Range, Refusal, Scheme }
+import remainders { Damage, Encoded, Faults, Part, Range, Refusal, Scheme, Undecodable }
 
 // It has four parts.
 fn small_scheme() -> Scheme { Scheme(Range(0, 1000), 8, Faults { wrong: 1 }) }
@@ -41,6 +41,9 @@ expect message(:could_overflow(Range(-1, 9)))
 
 expect "{Damage.too_many_missing}" == "more parts are missing than the scheme tolerates"
 expect "{Damage.too_many_wrong}" == "more parts are wrong than the scheme tolerates"
+
+expect "{Undecodable { place: 2, damage: :too_many_wrong }}"
+  == "number 2 of the list can't be decoded: more parts are wrong than the scheme tolerates"
 
 test "a conflict is reported by the part's position, and not by its place in the list" {
   scheme = Scheme(Range(0, 1000), 8, Faults { missing: 2 })
