@@ -108,7 +108,7 @@ fn Layout.read_bound(self, share: [u8], at: Int) -> Integer {
 // Returns what a share holds for the number at `place`, which may be an impossible remainder.
 pub fn Layout.remainder(self, index: Int, share: [u8], place: Size) -> Int {
   proved require 0 <= index < @scheme.moduli.size
-  proved require (place + 1) * @width(index) <= 8 * (share.size - @heading_size())
+  require (place + 1) * @width(index) <= 8 * (share.size - @heading_size())
 
   unpack(share[@heading_size()..], @width(index), place)
 }

@@ -1,0 +1,91 @@
+// Stores and repairs 100,000 numbers, and reads forged shares, under limits on time and memory.
+import crc
+import remainders {
+  Damage, Encoded, Faults, Range, Refusal, Scheme, Slot, Undecodable, read_shares, repair_shares,
+  write_shares,
+}
+import tasks
+
+const count = 100_000
+const megabyte = 1 << 20
+
+fn byte_scheme() -> Scheme {
+  Scheme(Range(-1_000_000, 1_000_000), 8, Faults { missing: 1, wrong: 1 })
+}
+
+fn value_at(place: Int) -> Int { 19 * place - 950_000 }
+
+// One disk is lost, and every number has a flipped bit on one of the others.
+fn damaged(written: [Slot]) -> List<Slot> {
+  var slots = copy written
+  slots[5] = none
+  for place in 0..count {
+    if edit slots[place % 5] is some(share) { share[share.size - count + place] ^= 4 }
+  }
+
+  slots
+}
+
+// This should take about a second.
+fn repairs_a_long_list() -> Bool {
+  scheme = byte_scheme()
+  written = write_shares(
+    scheme,
+    List.filled_by(count, place => Encoded(scheme, value_at(place), scheme.range)),
+  )
+  if not written.all(slot => slot is some(share) and share.size <= 100_064) { return false }
+
+  slots = damaged(written)
+  repaired = tasks.isolated(
+    limits: tasks.Limits { cpu: :total(10s), memory: 24 * megabyte },
+    () => repair_shares(scheme, slots),
+  )
+  numbers = tasks.isolated(
+    limits: tasks.Limits { cpu: :total(10s), memory: 100 * megabyte },
+    () => read_shares(scheme, slots),
+  )
+  for place, number in numbers {
+    decoded = number.decode()
+    if decoded.value.to_int() != value_at(place) or decoded.wrong != [place % 5] { return false }
+  }
+
+  numbers.size == count
+    and repaired.shares.map(share => some(share)) == written
+    and repaired.to_rewrite == [0, 1, 2, 3, 4, 5]
+}
+
+// Every heading has the right check, and gives a count of numbers that aren't there.
+fn refuses_a_forged_count(forged_count: u64) -> Bool {
+  scheme = byte_scheme()
+  var slots = write_shares(scheme, [])
+  for edit slot in slots {
+    edit share = slot else return false
+    share.store_be64(44, forged_count)
+    share.truncate(share.size - 4)
+    share.put_be32(crc.crc32(0, share))
+  }
+
+  tasks.isolated(limits: tasks.Limits { cpu: :total(1s), memory: megabyte }, () => {
+    is_too_many_wrong(() => read_shares(scheme, slots))
+      and is_too_many_wrong(() => repair_shares(scheme, slots))
+  })
+}
+
+fn is_too_many_wrong<T>(call: fn() -> T fails Refusal | Damage | Undecodable) -> Bool {
+  _ = call() catch Damage(damage) { return damage is :too_many_wrong }
+  false
+}
+
+fn main() -> u8 {
+  if not repairs_a_long_list() {
+    Log.line("a long list's shares were too large, or didn't come back")
+    return 1
+  }
+
+  if not [u64(1) << 24, 1 << 40, 1 << 61, u64.max_value()].all(refuses_a_forged_count) {
+    Log.line("a forged count wasn't refused as too many wrong shares")
+    return 1
+  }
+
+  0
+}

@@ -1,0 +1,152 @@
+// Damages shares at random, and compares reading and repair with a model that never sees a byte.
+import remainders {
+  Damage, Encoded, Faults, Range, Scheme, Slot, Undecodable, read_shares, repair_shares,
+  write_shares,
+}
+import ./samples { decoded, share_in }
+
+type FaultCount = Int where 0 <= it <= 2
+type Width = Int where 6 <= it <= 64
+type Values = List<i16> where it.size <= 5
+type Harms = List<(u8, Harm)> where it.size <= 5
+
+// A stale share is one of a list that has a number more, or has wider bounds.
+type Harm = lose | garble(List<u8>) | change_heading(u8) | misplace | stale(Bool) | flip(u16)
+
+// What the model knows of a slot.
+type Held = empty | spoiled | share(Contents)
+data Contents { bounds: Range, remainders: List<Int> }
+
+fn contents(numbers: [Encoded], index: Int, scheme: Scheme) -> Contents {
+  Contents {
+    bounds: if numbers.is_empty() { scheme.range } else { numbers[0].bounds },
+    remainders: numbers.filter_map(number => number.remainders[index]),
+  }
+}
+
+fn agrees(held: Held, other: Contents) -> Bool {
+  held is :share(own)
+    and own.bounds == other.bounds
+    and own.remainders.size == other.remainders.size
+}
+
+// Returns the count and bounds that most shares give, with which positions are spoiled.
+fn model_vote(model: [Held], faults: Faults) -> (Contents, List<Int>) fails Damage {
+  if model.count(held => held is :empty) > faults.missing { fail :too_many_missing }
+  shares = model.filter_map(held => if held is :share(own) { some(own) } else { none })
+  winner =
+    shares.max_by(share => model.count(held => agrees(held, share))) else fail :too_many_wrong
+  spoiled =
+    positions(model.size).filter(at => model[at] is not :empty and not agrees(model[at], winner))
+  if spoiled.size > faults.wrong { fail :too_many_wrong }
+  (winner, spoiled)
+}
+
+fn positions(count: Size) -> List<Int> { List.filled_by(count, index => index) }
+
+fn encode_all(scheme: Scheme, values: [i16], high: Int) -> List<Encoded> {
+  values.map(value => Encoded(scheme, value, Range(-32_768, high)))
+}
+
+// Returns the list's slots after the harms, and what the model knows of each.
+fn harmed(scheme: Scheme, values: [i16], harms: Harms) -> (List<Slot>, List<Held>) {
+  numbers = encode_all(scheme, values, 32_767)
+  written = write_shares(scheme, numbers)
+  heading_size = share_in(write_shares(scheme, []), 0).size
+  var slots = copy written
+  var model = List.filled_by(slots.size, index => Held.share(contents(numbers, index, scheme)))
+  for (drawn, harm) in harms {
+    index = Int(drawn) % slots.size
+    var share = share_in(written, index), held = Held.spoiled
+    match harm {
+      :lose => held = :empty
+      :garble(bytes) => share = bytes
+      :change_heading(at) => share[Int(at) % heading_size] ^= max(at, 1)
+      :misplace => share = if slots.size > 1 {
+        share_in(written, (index + 1) % slots.size)
+      } else {
+        []
+      }
+      :stale(is_longer) => {
+        other = if is_longer {
+          encode_all(scheme, values + [7], 32_767)
+        } else {
+          encode_all(scheme, values, 40_000)
+        }
+
+        share = share_in(write_shares(scheme, other), index)
+        held = :share(contents(other, index, scheme))
+      }
+      :flip(drawn_bit) => {
+        if values.is_empty() { continue }
+        width = (scheme.moduli[index] - 1).bit_width()
+        bit = Int(drawn_bit) % (values.size * width)
+        share[heading_size + bit / 8] ^= u8(128) >> (bit % 8)
+        var flipped = contents(numbers, index, scheme)
+        flipped.remainders[bit / width] ^= 1 << (width - 1 - bit % width)
+        held = :share(flipped)
+      }
+    }
+
+    slots[index] = if held is :empty { none } else { some(share) }
+    model[index] = held
+  }
+
+  (slots, model)
+}
+
+test "reading and repair agree with the model, whatever the damage" (
+  width: Width,
+  missing: FaultCount,
+  wrong: FaultCount,
+  values: Values,
+  harms: Harms,
+) {
+  scheme = Scheme(Range(-50_000, 50_000), width, Faults { missing, wrong })
+  (slots, model) = harmed(scheme, values, harms)
+  (winner, spoiled) = model_vote(model, scheme.faults) catch damage {
+    expect read_shares(scheme, slots) fails Damage(problem) and problem == damage
+    expect repair_shares(scheme, slots) fails Damage(problem) and problem == damage
+    return
+  }
+
+  numbers = read_shares(scheme, slots)
+  expect numbers.size == winner.remainders.size
+  for place, number in numbers {
+    expect number.bounds == winner.bounds
+    expect number.remainders == List.filled_by(model.size, index => {
+      if spoiled.has(index) {
+        some(0)
+      } else if model[index] is :share(own) {
+        some(own.remainders[place])
+      } else {
+        none
+      }
+    })
+  }
+
+  // The rest is the promise, which doesn't hold if the stale shares won, or a number has too many.
+  original = encode_all(scheme, values, 32_767)
+  if not agrees(:share(winner), contents(original, 0, scheme)) { return }
+  empty = positions(model.size).filter(index => model[index] is :empty)
+  var is_within_promise = true
+  for place, number in numbers {
+    bad = positions(model.size).filter(index => {
+      spoiled.has(index)
+        or (not empty.has(index) and number.remainders[index] != original[place].remainders[index])
+    })
+
+    if bad.size <= wrong {
+      expect number.decode() == decoded(values[place], empty, bad)
+    } else {
+      is_within_promise = false
+    }
+  }
+
+  if not is_within_promise { return }
+  written = write_shares(scheme, original)
+  repaired = repair_shares(scheme, slots)
+  expect repaired.shares.map(share => some(share)) == written
+  expect repaired.to_rewrite
+    == positions(slots.size).filter(index => slots[index] != written[index])
+}
