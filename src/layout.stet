@@ -1,8 +1,11 @@
 // The bytes of one share, as FORMAT.md describes them. Stored shares depend on every detail here.
+part layout_proof
+
 import big { Integer, Nat }
 import crc
 import sha256
-import ./packing { Width, pack, packed_size, unpack }
+import ./moduli { Modulus }
+import ./packing { Width, pack, packed, packed_size, unpack, unpacked }
 import ./range { Range }
 import ./scheme { Scheme }
 
@@ -25,8 +28,12 @@ pub type Layout {
   // How many bytes each end of the bounds takes.
   bound_size: Size,
 }
+  claim @bound_size <= Size.max_items()
+  claim @scheme.range.high.value() - @scheme.range.low.value() < pow256(@bound_size)
 
 pub fn Layout.new(scheme: Scheme) -> Layout {
+  claim result.scheme == scheme
+
   bound_size = scheme.range.span().magnitude.bytes().size
   Layout { scheme, fingerprint: fingerprint(scheme), bound_size }
 }
@@ -47,22 +54,26 @@ fn fingerprint(scheme: Scheme) -> [u8; 32] {
 
 pub fn Layout.heading_size(self) -> Int { bounds_offset + 2 * @bound_size + check_size }
 
-fn Layout.width(self, index: Int) -> Width {
-  proved require 0 <= index < @scheme.moduli.size
+// Returns the fewest bits that hold every remainder by this modulus.
+fn width_for(modulus: Modulus) -> Width {
+  claim 1 << (result - 1) < modulus <= 1 << result
 
-  (@scheme.moduli[index] - 1).bit_width()
+  (modulus - 1).bit_width()
 }
 
 // Returns the share that holds these remainders, with any impossible one reduced.
 pub fn Layout.write(self, index: Int, bounds: Range, remainders: [Int]) -> List<u8> {
   proved require 0 <= index < @scheme.moduli.size, @scheme.range.covers(bounds)
+  claim @is_share_of(result, index, Heading { count: remainders.size, bounds }, remainders)
 
-  reduced = remainders.map(remainder => remainder.floor_mod(@scheme.moduli[index]))
-  @write_heading(index, Heading { count: remainders.size, bounds }) + pack(reduced, @width(index))
+  modulus = @scheme.moduli[index]
+  heading = @write_heading(index, Heading { count: remainders.size, bounds })
+  heading + pack(remainders.map(remainder => remainder.floor_mod(modulus)), width_for(modulus))
 }
 
 fn Layout.write_heading(self, index: Int, heading: Heading) -> List<u8> {
   proved require index >= 0, @scheme.range.covers(heading.bounds)
+  claim result == @heading_bytes(index, heading)
 
   var bytes = List<u8>()
   bytes.extend(magic)
@@ -71,26 +82,51 @@ fn Layout.write_heading(self, index: Int, heading: Heading) -> List<u8> {
   bytes.put_be64(u64(heading.count))
   bytes.extend(@write_bound(heading.bounds.low))
   bytes.extend(@write_bound(heading.bounds.high))
+  prove bytes == @checked_bytes(index, heading)
   bytes.put_be32(crc.crc32(0, bytes))
   bytes
 }
 
 fn Layout.write_bound(self, bound: Integer) -> List<u8> {
   proved require @scheme.range.holds(bound.value())
+  claim result == @bound_bytes(bound)
 
-  bound.sub(@scheme.range.low).magnitude.padded_bytes(@bound_size) else never
+  bytes = bound.sub(@scheme.range.low).magnitude.padded_bytes(@bound_size) else never
+  proof big_endian_order(bytes, @bound_bytes(bound))
+  bytes
 }
 
 // Returns what a share for this position says of its list, or none if it's spoiled on its own.
 pub fn Layout.read_heading(self, index: Int, share: [u8]) -> Heading? {
   proved require 0 <= index < @scheme.moduli.size
+  claim if result is some(heading) { @has_heading(share, index, heading) }
+  claim every heading: Heading {
+    if @has_heading(share, index, heading) { result == heading }
+  }
+
+  prove every heading: Heading {
+    if @has_heading(share, index, heading) { @has_fields(share, heading) }
+  } by {
+    fields_are_in_place(self, share, index, heading)
+  }
 
   if share.size < @heading_size() { return none }
+  proof loads_64(share, count_offset)
   count = try Size.of(share.load_be64(count_offset))
-  if share.size - @heading_size() != packed_size(count, @width(index)) { return none }
+  width = width_for(@scheme.moduli[index])
+  if share.size - @heading_size() != packed_size(count, width) { return none }
 
   low = @read_bound(share, bounds_offset)
   high = @read_bound(share, bounds_offset + @bound_size)
+  prove every heading: Heading {
+    if @has_heading(share, index, heading) {
+      low == heading.bounds.low and high == heading.bounds.high
+    }
+  } by {
+    low.equals_by_value(heading.bounds.low)
+    high.equals_by_value(heading.bounds.high)
+  }
+
   bounds = Range.from_big(low, high) catch _ { return none }
   if not @scheme.range.covers(bounds) or (count == 0 and bounds != @scheme.range) { return none }
 
@@ -101,14 +137,16 @@ pub fn Layout.read_heading(self, index: Int, share: [u8]) -> Heading? {
 
 fn Layout.read_bound(self, share: [u8], at: Int) -> Integer {
   proved require 0 <= at <= share.size - @bound_size
+  claim result.value() == @bound_at(share, at)
 
   @scheme.range.low.add(Nat.from_bytes(share[at..at + @bound_size]).to_integer())
 }
 
 // Returns what a share holds for the number at `place`, which may be an impossible remainder.
 pub fn Layout.remainder(self, index: Int, share: [u8], place: Size) -> Int {
-  proved require 0 <= index < @scheme.moduli.size
-  require (place + 1) * @width(index) <= 8 * (share.size - @heading_size())
+  require 0 <= index < @scheme.moduli.size
+  require (place + 1) * width_for(@scheme.moduli[index]) <= 8 * (share.size - @heading_size())
+  claim result == @held(share, index, place)
 
-  unpack(share[@heading_size()..], @width(index), place)
+  unpack(share[@heading_size()..], width_for(@scheme.moduli[index]), place)
 }

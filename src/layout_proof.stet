@@ -1,0 +1,178 @@
+// What the bytes of a share mean, and why they read back. Nothing here is compiled.
+part of layout
+
+spec fn Layout.bound_bytes(self, bound: Integer) -> [u8] {
+  claim result.size == @bound_size
+
+  big_endian_bytes(max(bound.value() - @scheme.range.low.value(), 0), @bound_size)
+}
+
+// A heading, up to its check.
+spec fn Layout.checked_bytes(self, index: Int, heading: Heading) -> [u8] {
+  claim result.size == @heading_size() - check_size
+
+  magic[..]
+    + @fingerprint[..]
+    + big_endian_bytes(max(index, 0), 8)
+    + big_endian_bytes(heading.count, 8)
+    + @bound_bytes(heading.bounds.low)
+    + @bound_bytes(heading.bounds.high)
+}
+
+pub spec fn Layout.heading_bytes(self, index: Int, heading: Heading) -> [u8] {
+  claim result.size == @heading_size()
+
+  checked = @checked_bytes(index, heading)
+  checked + big_endian_bytes(Int(crc.crc32_of(0, checked)), check_size)
+}
+
+// Whether `share` is exactly what these remainders are written as.
+pub spec fn Layout.is_share_of(
+  self,
+  share: [u8],
+  index: Int,
+  heading: Heading,
+  remainders: [Int],
+) -> Bool {
+  modulus = @scheme.moduli.get(index) else return false
+  reduced = remainders.map(remainder => remainder.floor_mod(modulus))
+  remainders.size == heading.count
+    and share == @heading_bytes(index, heading) + packed(reduced, width_for(modulus))
+}
+
+// Whether some list could have this heading.
+pub spec fn Layout.makes_sense(self, heading: Heading) -> Bool {
+  @scheme.range.covers(heading.bounds) and (heading.count > 0 or heading.bounds == @scheme.range)
+}
+
+// Whether `share` starts with this heading for this position, and has the size that it implies.
+pub spec fn Layout.has_heading(self, share: [u8], index: Int, heading: Heading) -> Bool {
+  opaque
+
+  modulus = @scheme.moduli.get(index) else return false
+  @makes_sense(heading)
+    and share.size == @heading_size() + (heading.count * width_for(modulus) + 7) / 8
+    and share[..@heading_size()] == @heading_bytes(index, heading)
+}
+
+// What `share` holds for the number at `place`.
+pub spec fn Layout.held(self, share: [u8], index: Int, place: Int) -> Int {
+  opaque
+
+  modulus = @scheme.moduli.get(index) else return 0
+  unpacked(share[min(@heading_size(), share.size)..], width_for(modulus), place)
+}
+
+spec fn Layout.bound_at(self, share: [u8], at: Int) -> Int {
+  require 0 <= at <= share.size - @bound_size
+
+  @scheme.range.low.value() + big_endian(share[at..at + @bound_size])
+}
+
+spec fn Layout.has_fields(self, share: [u8], heading: Heading) -> Bool {
+  share.size >= @heading_size()
+    and big_endian(share[count_offset..bounds_offset]) == heading.count
+    and @bound_at(share, bounds_offset) == heading.bounds.low.value()
+    and @bound_at(share, bounds_offset + @bound_size) == heading.bounds.high.value()
+}
+
+proof fn fields_are_in_place(layout: Layout, share: [u8], index: Int, heading: Heading) {
+  require layout.has_heading(share, index, heading)
+  claim layout.has_fields(share, heading)
+
+  middle = bounds_offset + layout.bound_size
+  end = middle + layout.bound_size
+  prove share[..end] == layout.checked_bytes(index, heading)
+  prove share[count_offset..bounds_offset] == big_endian_bytes(heading.count, 8)
+  prove share[bounds_offset..middle] == layout.bound_bytes(heading.bounds.low)
+  prove share[middle..end] == layout.bound_bytes(heading.bounds.high)
+  prove pow256(8) == 1 << 64 by { unfold pow256(8) 9 }
+}
+
+pub proof fn a_share_has_one_heading(
+  layout: Layout,
+  share: [u8],
+  index: Int,
+  a: Heading,
+  b: Heading,
+) {
+  require layout.has_heading(share, index, a), layout.has_heading(share, index, b)
+  claim a == b
+
+  fields_are_in_place(layout, share, index, a)
+  fields_are_in_place(layout, share, index, b)
+  a.bounds.low.equals_by_value(b.bounds.low)
+  a.bounds.high.equals_by_value(b.bounds.high)
+}
+
+// A share that was written has its heading, and holds each remainder, reduced.
+pub proof fn a_share_reads_back(
+  layout: Layout,
+  share: [u8],
+  index: Int,
+  heading: Heading,
+  remainders: [Int],
+) {
+  require layout.makes_sense(heading), layout.is_share_of(share, index, heading, remainders)
+  claim layout.has_heading(share, index, heading)
+  claim every place, remainder in remainders {
+    layout.held(share, index, place) == remainder.floor_mod(layout.scheme.moduli[index])
+  } by {
+    modulus = layout.scheme.moduli[index]
+    reduced = remainders.map(each => each.floor_mod(modulus))
+    prove share[layout.heading_size()..] == packed(reduced, width_for(modulus))
+    packing.unpacking_undoes_packing(reduced, width_for(modulus), place)
+  }
+}
+
+// With any one byte of its heading changed, a share is spoiled, whichever position it's read as.
+pub proof fn a_changed_byte_is_caught(
+  layout: Layout,
+  share: [u8],
+  index: Int,
+  heading: Heading,
+  at: Int,
+  byte: u8,
+) {
+  require layout.has_heading(share, index, heading)
+  require 0 <= at < layout.heading_size(), byte != share[at]
+
+  spec changed = share.with_item_at(at, byte)
+  claim every other_index: Int {
+    every other: Heading { not layout.has_heading(changed, other_index, other) }
+  } by {
+    check_matches(layout, changed, other_index, other)
+  }
+
+  end = layout.heading_size() - check_size
+  check_matches(layout, share, index, heading)
+  if at < end {
+    crc.crc32_shows_change(0, share[..end], at, byte)
+    prove changed[..end] == share[..end].with_item_at(at, byte)
+    prove changed[end..end + check_size] == share[end..end + check_size]
+  } else {
+    prove changed[..end] == share[..end]
+    prove changed[end..end + check_size][at - end] != share[end..end + check_size][at - end]
+    big_endian_order(changed[end..end + check_size], share[end..end + check_size])
+  }
+
+  prove not layout.passes_check(changed)
+}
+
+spec fn Layout.passes_check(self, share: [u8]) -> Bool {
+  end = @heading_size() - check_size
+  share.size >= @heading_size()
+    and big_endian(share[end..end + check_size]) == crc.crc32_of(0, share[..end])
+}
+
+proof fn check_matches(layout: Layout, share: [u8], index: Int, heading: Heading) {
+  claim if layout.has_heading(share, index, heading) { layout.passes_check(share) }
+
+  if layout.has_heading(share, index, heading) {
+    end = layout.heading_size() - check_size
+    prove share[..end] == layout.checked_bytes(index, heading)
+    prove share[end..end + check_size]
+      == big_endian_bytes(Int(crc.crc32_of(0, share[..end])), check_size)
+    prove pow256(4) == 1 << 32 by { unfold pow256(4) 5 }
+  }
+}
