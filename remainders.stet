@@ -58,6 +58,9 @@ pub type Undecodable = repairing.Undecodable
 // A position that's missing from all the numbers leaves its slot empty, and one that's missing from
 // only some is refused. FORMAT.md describes the bytes.
 pub fn write_shares(scheme: Scheme, numbers: [Encoded]) -> List<Slot> fails Refusal {
+  claim terminates
+  claim never panics
+
   writing.write_shares(Layout(scheme), numbers)
 }
 
@@ -66,6 +69,9 @@ pub fn write_shares(scheme: Scheme, numbers: [Encoded]) -> List<Slot> fails Refu
 // decoding names it as wrong. It fails if more slots are empty or spoiled than the scheme
 // tolerates.
 pub fn read_shares(scheme: Scheme, slots: [Slot]) -> List<Encoded> fails Refusal | Damage {
+  claim terminates
+  claim never panics
+
   reading.read_shares(Layout(scheme), slots)
 }
 
@@ -73,16 +79,25 @@ pub fn read_shares(scheme: Scheme, slots: [Slot]) -> List<Encoded> fails Refusal
 // as `read_shares` does, or else at the first number that can't be decoded.
 pub fn repair_shares(scheme: Scheme, slots: [Slot]) -> Repaired
     fails Refusal | Damage | Undecodable {
+  claim terminates
+  claim never panics except ["deep recursion"]
+
   repairing.repair_shares(Layout(scheme), slots)
 }
 
 // Writes a worker's parts as the share for position `index`, just as `write_shares` would.
 pub fn write_share(scheme: Scheme, index: Int, parts: [Part]) -> List<u8> fails Refusal {
+  claim terminates
+  claim never panics
+
   writing.write_share(Layout(scheme), index, parts)
 }
 
 // Reads the share for position `index` alone, and refuses one that's spoiled on its own. It takes
 // the other shares to find a wrong remainder, or to tell that this one is of another list.
 pub fn read_share(scheme: Scheme, index: Int, share: [u8]) -> List<Part> fails Refusal {
+  claim terminates
+  claim never panics
+
   reading.read_share(Layout(scheme), index, share)
 }

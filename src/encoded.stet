@@ -35,6 +35,8 @@ pub Encoded is Equal
 // Whether this number was gathered from copies that disagreed, or read with a spoiled share.
 pub spec fn Encoded.has_dispute(self) -> Bool { not @disputed.is_empty() }
 
+pub spec fn Encoded.is_disputed_at(self, index: Int) -> Bool { @disputed.has(index) }
+
 pub spec fn Encoded.is_missing(self, index: Int) -> Bool { @remainders.get(index) is some(none) }
 
 // Whether the part at `index` is there, and is what encoding `x` would give.

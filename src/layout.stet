@@ -142,10 +142,15 @@ fn Layout.read_bound(self, share: [u8], at: Int) -> Integer {
   @scheme.range.low.add(Nat.from_bytes(share[at..at + @bound_size]).to_integer())
 }
 
+// Whether the scheme has this position, and the share is long enough for `count` numbers.
+pub fn Layout.has_room(self, share: [u8], index: Int, count: Int) -> Bool {
+  modulus = @scheme.moduli.get(index) else return false
+  i128(count) * width_for(modulus) <= 8 * (share.size - @heading_size())
+}
+
 // Returns what a share holds for the number at `place`, which may be an impossible remainder.
 pub fn Layout.remainder(self, index: Int, share: [u8], place: Size) -> Int {
-  require 0 <= index < @scheme.moduli.size
-  require (place + 1) * width_for(@scheme.moduli[index]) <= 8 * (share.size - @heading_size())
+  require @has_room(share, index, place + 1)
   claim result == @held(share, index, place)
 
   unpack(share[@heading_size()..], width_for(@scheme.moduli[index]), place)

@@ -105,6 +105,12 @@ pub proof fn a_share_has_one_heading(
   a.bounds.high.equals_by_value(b.bounds.high)
 }
 
+pub proof fn a_share_holds_its_count(layout: Layout, share: [u8], index: Int, heading: Heading) {
+  require layout.has_heading(share, index, heading)
+  claim layout.makes_sense(heading) and heading.count <= 8 * share.size
+  claim every count in 0..=heading.count { layout.has_room(share, index, count) }
+}
+
 // A share that was written has its heading, and holds each remainder, reduced.
 pub proof fn a_share_reads_back(
   layout: Layout,

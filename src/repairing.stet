@@ -1,9 +1,10 @@
 // Rebuilds every share of a list from those that are left.
 import big { Integer }
 import ./encoded { Damage }
-import ./layout { Layout }
+import ./layout { Heading, Layout }
 import ./modular
-import ./reading { hold_vote, read_number }
+import ./moduli { Modulus }
+import ./reading { Vote, hold_vote, is_outcome, read_number, stand_for }
 import ./refusal { Refusal }
 import ./writing { Slot }
 
@@ -19,25 +20,113 @@ pub Undecodable is Shown {
 
 pub fn repair_shares(layout: Layout, slots: [Slot]) -> Repaired
     fails Refusal | Damage | Undecodable {
-  vote = hold_vote(layout, slots)
+  claim every heading: Heading {
+    every values: List<Integer> {
+      if stand_for(layout, slots, heading, values) {
+        succeeds and are_shares_of(result.shares, layout, heading, values)
+      }
+    }
+  }
 
-  // Only the values are kept, since an encoded number takes far more memory.
+  claim if succeeds {
+    result.shares.size == slots.size and result.to_rewrite == differing(slots, result.shares)
+  }
+
+  vote = hold_vote(layout, slots)
+  proof reading.winner_makes_sense(layout, slots, vote.heading)
+  shares = write_values(layout, vote.heading, decode_all(layout, slots, vote))
+
+  var to_rewrite = List<Int>()
+  for index, share in shares {
+    if slots[index] != share { to_rewrite.push(index) }
+  }
+
+  Repaired { shares, to_rewrite }
+}
+
+// It keeps only the values, since an encoded number takes far more memory.
+fn decode_all(layout: Layout, slots: [Slot], vote: Vote) -> List<Integer> fails Undecodable {
+  proved require is_outcome(vote, layout, slots)
+  claim if succeeds { result.size == vote.heading.count }
+  claim every expected: List<Integer> {
+    if stand_for(layout, slots, vote.heading, expected) { succeeds and result == expected }
+  }
+
   var values = List<Integer>()
   for place in 0..vote.heading.count {
-    decoded = read_number(layout, slots, vote, place).decode() catch damage {
-      fail Undecodable { place, damage }
+    invariant values.size == place
+    invariant every expected: List<Integer> {
+      if stand_for(layout, slots, vote.heading, expected) { values == expected[..place] }
+    }
+
+    number = read_number(layout, slots, vote, place)
+    prove every expected: List<Integer> {
+      if stand_for(layout, slots, vote.heading, expected) {
+        number.stands_for(expected[place].value())
+      }
+    } by {
+      reading.reading_counts_every_fault(
+        number,
+        layout,
+        slots,
+        vote.heading,
+        place,
+        expected[place].value(),
+      )
+    }
+
+    decoded = number.decode() catch damage { fail Undecodable { place, damage } }
+    prove every expected: List<Integer> {
+      if stand_for(layout, slots, vote.heading, expected) { decoded.value == expected[place] }
+    } by {
+      decoded.value.equals_by_value(expected[place])
     }
 
     values.push(decoded.value)
   }
 
-  var shares = List<List<u8>>(), to_rewrite = List<Int>()
+  values
+}
+
+fn write_values(layout: Layout, heading: Heading, values: [Integer]) -> List<List<u8>> {
+  proved require layout.makes_sense(heading), values.size == heading.count
+  claim are_shares_of(result, layout, heading, values)
+
+  var shares = List<List<u8>>()
   for index, modulus in layout.scheme.moduli {
+    invariant shares.size == index
+    invariant every done, share in shares {
+      layout.is_share_of(share, done, heading, remainders_of(values, layout.scheme.moduli[done]))
+    }
+
     remainders = values.map(value => modular.reduce(value, modulus))
-    share = layout.write(index, vote.heading.bounds, remainders)
-    if slots[index] != share { to_rewrite.push(index) }
-    shares.push(share)
+    prove remainders == remainders_of(values, modulus)
+    shares.push(layout.write(index, heading.bounds, remainders))
   }
 
-  Repaired { shares, to_rewrite }
+  shares
+}
+
+// Whether these are all the shares of an undamaged list of these values.
+pub spec fn are_shares_of(
+  shares: [List<u8>],
+  layout: Layout,
+  heading: Heading,
+  values: [Integer],
+) -> Bool {
+  shares.size == layout.scheme.moduli.size and every index, share in shares {
+    layout.is_share_of(share, index, heading, remainders_of(values, layout.scheme.moduli[index]))
+  }
+}
+
+pub spec fn remainders_of(values: [Integer], modulus: Modulus) -> [Int] {
+  values.map(value => value.value().floor_mod(modulus))
+}
+
+// The positions whose slots are empty, or hold anything but their share.
+pub spec fn differing(slots: [Slot], shares: [List<u8>]) -> [Int] {
+  require slots.size == shares.size
+
+  range_list(0, slots.size)
+    .filter(index => not (slots[index] is some(held) and held == shares[index]))
 }
