@@ -32,6 +32,10 @@ pub fn repair_shares(layout: Layout, slots: [Slot]) -> Repaired
     result.shares.size == slots.size and result.to_rewrite == differing(slots, result.shares)
   }
 
+  // Until it starts to decode, it fails as reading does.
+  claim (succeeds or fails Undecodable(_)) == (hold_vote(layout, slots) succeeds)
+  claim if hold_vote(layout, slots) fails Damage(damage) { fails Damage(same) and same == damage }
+
   vote = hold_vote(layout, slots)
   proof reading.winner_makes_sense(layout, slots, vote.heading)
   shares = write_values(layout, vote.heading, decode_all(layout, slots, vote))
