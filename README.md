@@ -38,16 +38,51 @@ In demo/main.stet, six workers total an invoice from one part each. Build it wit
 
 `decode` fails with a `Damage`, which is `:too_many_missing` or `:too_many_wrong`. The other calls fail with a `Refusal`, such as `:could_overflow`.
 
+## Storing a list as shares
+A *share* is the bytes for one position of a list: a checked heading, and then each number's remainder. Keep each on its own disk. A `Slot` is what a disk holds, which is any bytes or `none`. FORMAT.md has the layout, for other programs.
+
+```stet
+scheme = Scheme(Range(-1_000_000, 1_000_000), 8, Faults { missing: 1, wrong: 1 })
+numbers = [1000, 0, -7].map(value => Encoded(scheme, value, Range(-10, 5000)))
+written = write_shares(scheme, numbers)
+
+// One disk is lost, and another is wiped.
+var slots = copy written
+slots[1] = none
+slots[4] = List.filled(65, u8(0))
+decoded = read_shares(scheme, slots)[0].decode()
+expect decoded.value.to_int() == 1000 and decoded.missing == [1] and decoded.wrong == [4]
+
+repaired = repair_shares(scheme, slots)
+expect repaired.to_rewrite == [1, 4]
+for index in repaired.to_rewrite { slots[index] = repaired.shares[index] }
+expect slots == written
+```
+
+| Call | What it does |
+|-|-|
+| `write_shares(scheme, numbers)` | Returns a slot for each position. The list gets the smallest bounds that cover every number's. A position that's missing from all the numbers leaves its slot empty, and one that's missing from only some is refused. |
+| `read_shares(scheme, slots)` | Returns the encoded numbers, each with the list's bounds. An empty slot is a missing part in every number. |
+| `repair_shares(scheme, slots)` | Decodes every number. Returns fresh `shares`, and the positions `to_rewrite`, whose slots are empty or differ from those. |
+| `read_share(scheme, index, share)`, `write_share(scheme, index, parts)` | Go from one share to a list of `Part`s and back, for a worker. |
+
+A share is *spoiled* if its heading is damaged or makes no sense, if its size isn't what its heading implies, or if it's for another position, range or set of moduli. `read_share` refuses those. Among a list's shares, one is also spoiled if its count and bounds aren't those that most give. A spoiled share's position holds 0 in every number, and is disputed.
+
+Reading and repair fail with a `Damage` if too many slots are empty, or else if too many shares are spoiled. Repair can also fail with an `Undecodable`, which has the `place` of the first number that can't be decoded, counting from 0, and its `damage`.
+
 ## What to watch for
 - **The promise is about the number that you decode.** A part that's bad in any operand can be bad in the result, so faults in different positions add up.
 - **You give the bounds and positions, and they're believed.** The spares only protect the remainders. If bounds that you pass back in are too narrow, an overflow can get through, and even intact parts can fail with `:too_many_wrong`. A part that arrives in another's position can leave one missing and one wrong.
 - **Gathering takes the bounds that cover every part's, with no vote.** One part whose bounds are too wide widens the gathered number's, so later arithmetic may be refused.
 - **A dispute belongs to the gathered number alone.** Decoding that number counts and names a disputed position as wrong, even if the copy that it holds is the right one. In `remainders`, `parts()` and arithmetic, that copy is an ordinary remainder, which from then on is named only if it's wrong. So decode the gathered number itself to learn of every bad copy.
+- **So does the dispute of a number that was read with a spoiled share.** Arithmetic and writing take its 0 as an ordinary remainder. Writing that list back stores the zeros under a good heading, so use `repair_shares` to mend a disk.
+- **A share's check covers only its heading.** Only decoding finds a wrong remainder, and that takes spares for wrong parts. Nor does a heading name its list, so a share of another with the same count and bounds isn't spoiled, and just has wrong parts. Past the promise, repair can decode another number, and then its shares hold that one.
 - **Decoding doesn't trade spares.** It refuses anything past either count, so `Faults { wrong: 1 }` tolerates no missing part.
 - **More wrong parts than promised can look like another number's,** and then that number comes back. Spares for missing parts make this rarer, while they're unused. A list that was wiped to zeros reads as 0. Parts aren't secret or signed.
 - **Arithmetic reduces an impossible remainder,** which is one that's negative or isn't below its modulus. So a list that's all -1 goes into a sum as the number -1: mark a missing part with `none`.
 - **Time grows with the square of the number of parts,** and faster when many are wrong. Decoding took about 2 microseconds for 64 bits with one part wrong, 14 ms for 4,096 bits with 50 wrong, and over a second with 200 wrong parts of 64 bits. Picking 3,000 moduli took 0.3 seconds, so make a scheme once. Finding that a width has too few took 2 seconds for 16 bits, and 30 for 18. Nothing caps the range or the counts of faults at a size that's quick, so limit any that come from untrusted input.
 - **Each `Part` has its own copy of the scheme and the bounds,** so the memory for `parts()` grows with the square of their number too: 150 MB for 3,000. With that many, use `remainders`.
+- **A list that's read takes far more memory than its shares,** since each number or part has its own copy of the scheme. It's in proportion to their size, by a factor that only the scheme sets: about 450 bytes a number with six parts, and 36 KB with 1,500. Repair keeps only the values. With six parts, it took 0.2 seconds for 100,000 numbers, and 16 for ten million.
 
 ## What's proved
 These hold for integers of any size, and for every scheme.
@@ -68,7 +103,7 @@ These hold for integers of any size, and for every scheme.
 - Parts of the right scheme are refused just when their copies disagree in more positions than may be wrong.
 - Gathered bounds are the smallest that cover every part's, or the protected range if there are no parts.
 - A number that's split and gathered is equal to the original, except that it forgets any dispute. That takes at least one part that isn't missing.
-- Only gathering gives a number a dispute. Encoding, `from_remainders` and arithmetic never do.
+- Encoding, `from_remainders` and arithmetic never give a number a dispute.
 
 **Decoding**
 - With no more missing or wrong parts than promised, `decode` returns the exact integer, if that's within the bounds, and names just the missing and the wrong parts.
@@ -77,12 +112,25 @@ These hold for integers of any size, and for every scheme.
 - Whatever the damage, `decode` only returns a number that's within the bounds and that the promised faults would explain. That holds because it checks its answer on every call.
 - Whatever the damage, it guesses the number at most once, and once more for each wrong part that was promised. Guessing is the slow step.
 
-Each of those calls always ends, and doesn't panic, given enough memory and stack. No proof says how long one takes. The proofs rely on the claims of Stet's standard library and of its `big` library.
+**Shares**
+- Writing is refused exactly when a number is of another scheme, or a position is missing from only some. A share's bytes depend only on the scheme, the position, the reduced remainders and the smallest bounds that cover the list's. A worker writes the same bytes from its parts.
+- A share that was written isn't spoiled on its own, and holds each number's remainder, reduced.
+- Any one changed byte of a heading spoils its share. A flipped bit after the heading changes one remainder at most.
+- Reading succeeds exactly when there's a slot for each position, few enough are empty, and some count and bounds leave few enough spoiled. Only one count and bounds can do that. Every number gets those bounds, and what each share holds for it, or a disputed 0 for a spoiled share. A worker gets the same remainders from a share that isn't spoiled on its own, and is refused any other.
+- Whatever the bad bytes are, each number whose faults are within the promise decodes to its exact integer, with just those faults named.
+- If every number's are, repair gives byte for byte the shares that the undamaged list is written as. Whenever it succeeds, it lists just the positions whose slots don't hold their fresh share.
+- Reading and repair never believe a count that's more than the bits in one of the shares that they were given.
+
+Each of those calls always ends, and doesn't panic, given enough memory and stack. No proof says how long one takes. The proofs rely on the claims of Stet's standard library and of its `big` and `cursor` libraries.
 
 ## What's only tested
 - That the rule for picking moduli is still the one that stored parts were made with. tests/stored.tests pins a whole list for each width from 7 to 62 bits, and reads stored parts of 16 and 32 bits.
 - Which `Refusal` the other calls fail with and what it holds, and the words of each failure.
 - That garbage is refused quickly when there are many spares for missing parts (test/limits.stet).
+- That shares have the bytes that FORMAT.md gives. src/layout.tests pins its example.
+- That a share of another position, range or set of moduli is spoiled. The last two rest on SHA-256.
+- That the place in an `Undecodable` is the first.
+- The time and memory that reading and repair take, for 100,000 numbers and for forged counts (test/long_list.stet).
 
 ## What's checked at run time
 - A width below 1, or a count of faults that's negative or above 2^56, doesn't fit its type. That's a panic in the caller, and not a `Refusal`.

@@ -1,4 +1,4 @@
-import remainders { Encoded, Faults, Range, Scheme }
+import remainders { Encoded, Faults, Range, Scheme, read_shares, repair_shares, write_shares }
 
 test "the example in README.md" {
   // Results of up to a million either way, in 8-bit parts. One may be missing, and another wrong.
@@ -18,4 +18,22 @@ test "the example in README.md" {
 
   // This could reach 25 million, so it's refused.
   expect price.mul(price) fails :could_overflow(_)
+}
+
+test "the example of shares in README.md" {
+  scheme = Scheme(Range(-1_000_000, 1_000_000), 8, Faults { missing: 1, wrong: 1 })
+  numbers = [1000, 0, -7].map(value => Encoded(scheme, value, Range(-10, 5000)))
+  written = write_shares(scheme, numbers)
+
+  // One disk is lost, and another is wiped.
+  var slots = copy written
+  slots[1] = none
+  slots[4] = List.filled(65, u8(0))
+  decoded = read_shares(scheme, slots)[0].decode()
+  expect decoded.value.to_int() == 1000 and decoded.missing == [1] and decoded.wrong == [4]
+
+  repaired = repair_shares(scheme, slots)
+  expect repaired.to_rewrite == [1, 4]
+  for index in repaired.to_rewrite { slots[index] = repaired.shares[index] }
+  expect slots == written
 }
