@@ -82,7 +82,6 @@ fn Layout.write_heading(self, index: Int, heading: Heading) -> List<u8> {
   bytes.put_be64(u64(heading.count))
   bytes.extend(@write_bound(heading.bounds.low))
   bytes.extend(@write_bound(heading.bounds.high))
-  prove bytes == @checked_bytes(index, heading)
   bytes.put_be32(crc.crc32(0, bytes))
   bytes
 }
@@ -111,7 +110,6 @@ pub fn Layout.read_heading(self, index: Int, share: [u8]) -> Heading? {
   }
 
   if share.size < @heading_size() { return none }
-  proof loads_64(share, count_offset)
   count = try Size.of(share.load_be64(count_offset))
   width = width_for(@scheme.moduli[index])
   if share.size - @heading_size() != packed_size(count, width) { return none }

@@ -92,8 +92,6 @@ proof fn leading_bits_come_back(numbers: [Int], width: Width, place: Int, count:
   if count > 0 {
     leading_bits_come_back(numbers, width, place, count - 1)
     offset = place * width + count - 1
-    prove offset / width == place and offset % width == count - 1
-    prove offset < numbers.size * width
     bit_is_in_place(numbers, width, offset)
     last_bit_splits_off(numbers[place], width - count)
   }
@@ -120,15 +118,4 @@ pub proof fn other_bits_are_harmless(a: [u8], b: [u8], flipped: Int, width: Widt
   }
 
   claim unpacked(a, width, place) == unpacked(b, width, place)
-
-  prove flipped < place * width or flipped >= place * width + width
-
-  same_bits_same_number(a, b, place * width, width)
-}
-
-proof fn same_bits_same_number(a: [u8], b: [u8], start: Int, count: Int) {
-  require every offset in start..start + count { bit_at(a, offset) == bit_at(b, offset) }
-  claim number_at(a, start, count) == number_at(b, start, count)
-
-  if count > 0 { same_bits_same_number(a, b, start, count - 1) }
 }

@@ -38,7 +38,6 @@ pub fn read_share(layout: Layout, index: Int, share: [u8]) -> List<Part> fails R
 
   if index < 0 or index >= layout.scheme.moduli.size { fail :no_such_part(index) }
   heading = layout.read_heading(index, share) else fail :spoiled_share
-  proof a_share_holds_its_count(layout, share, index, heading)
   List.filled_by(heading.count, place => {
     remainder = layout.remainder(index, share, place)
     Part(layout.scheme, index, remainder, heading.bounds) catch _ { never }

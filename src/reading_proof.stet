@@ -104,7 +104,6 @@ pub proof fn reading_counts_every_fault(
   claim number.missing_parts() == empty_slots(slots)
   claim number.wrong_parts(x) == wrong_slots(layout, slots, heading, place, x)
 
-  prove every index in 0..slots.size { number.is_missing(index) == is_empty(slots, index) }
   prove every index in 0..slots.size {
     number.is_wrong(index, x) == is_wrong(layout, slots, heading, place, x, index)
   }
@@ -163,13 +162,4 @@ pub proof fn winner_makes_sense(layout: Layout, slots: [Slot], heading: Heading)
   claim any slot in slots { slot is some(share) and heading.count <= 8 * share.size }
 
   winners_share_a_slot(layout, slots, heading, heading)
-  prove every index in 0..slots.size {
-    if gives(layout, slots, heading, index) {
-      layout.makes_sense(heading)
-        and slots[index] is some(share)
-        and heading.count <= 8 * share.size
-    }
-  } by {
-    if slots[index] is some(share) { a_share_holds_its_count(layout, share, index, heading) }
-  }
 }

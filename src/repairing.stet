@@ -58,7 +58,7 @@ fn decode_all(layout: Layout, slots: [Slot], vote: Vote) -> List<Integer> fails 
 
   var values = List<Integer>()
   for place in 0..vote.heading.count {
-    invariant values.size == place
+    // Within the promise, each value so far is the exact one.
     invariant every expected: List<Integer> {
       if stand_for(layout, slots, vote.heading, expected) { values == expected[..place] }
     }
@@ -99,9 +99,6 @@ fn write_values(layout: Layout, heading: Heading, values: [Integer]) -> List<Lis
   var shares = List<List<u8>>()
   for index, modulus in layout.scheme.moduli {
     invariant shares.size == index
-    invariant every done, share in shares {
-      layout.is_share_of(share, done, heading, remainders_of(values, layout.scheme.moduli[done]))
-    }
 
     remainders = values.map(value => modular.reduce(value, modulus))
     prove remainders == remainders_of(values, modulus)

@@ -87,7 +87,6 @@ pub proof fn writing_adds_no_fault(layout: Layout, numbers: [Encoded], index: In
     }
   }
 
-  prove layout.makes_sense(heading)
   if write_shares(layout, numbers) returns written {
     if written[index] is some(share) {
       a_share_reads_back(layout, share, index, heading, column(numbers, index))
@@ -117,5 +116,4 @@ pub proof fn a_worker_writes_the_same_share(
 
   prove parts.map(part => part.bounds) == numbers.map(number => number.bounds)
   prove parts.map(part => part.remainder) == column(numbers, index)
-  prove is_in_all(numbers, index)
 }

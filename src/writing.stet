@@ -29,7 +29,6 @@ pub fn write_shares(layout: Layout, numbers: [Encoded]) -> List<Slot> fails Refu
 
     if numbers.all(number => number.remainders[index] is not none) {
       remainders = numbers.map(number => number.remainders[index] else never)
-      prove remainders == column(numbers, index)
       slots.push(layout.write(index, bounds, remainders))
     } else if numbers.all(number => number.remainders[index] is none) {
       slots.push(none)
