@@ -32,13 +32,20 @@ pub fn repair_shares(layout: Layout, slots: [Slot]) -> Repaired
     result.shares.size == slots.size and result.to_rewrite == differing(slots, result.shares)
   }
 
-  // Until it starts to decode, it fails as reading does.
-  claim (succeeds or fails Undecodable(_)) == (hold_vote(layout, slots) succeeds)
-  claim if hold_vote(layout, slots) fails Damage(damage) { fails Damage(same) and same == damage }
+  // Until it starts to decode, it fails as reading the emptied slots does, unless these can be
+  // read.
+  spec emptied = empty_spoiled(layout, slots)
+  spec can_read = hold_vote(layout, slots) succeeds
+  claim (succeeds or fails Undecodable(_)) == (can_read or hold_vote(layout, emptied) succeeds)
+  claim if hold_vote(layout, emptied) fails Damage(damage) {
+    can_read or (fails Damage(same) and same == damage)
+  }
 
-  vote = hold_vote(layout, slots)
-  proof reading.winner_makes_sense(layout, slots, vote.heading)
-  shares = write_values(layout, vote.heading, decode_all(layout, slots, vote))
+  shares = rebuild(layout, empty_spoiled(layout, slots)) catch Damage.too_many_missing {
+    // A list that's within the promise as it's read has to be repaired too (rule 10 in NOTES.md).
+    // There the spoiled shares count as wrong.
+    rebuild(layout, slots) catch Damage(_) { fail Damage.too_many_missing }
+  }
 
   var to_rewrite = List<Int>()
   for index, share in shares {
@@ -46,6 +53,22 @@ pub fn repair_shares(layout: Layout, slots: [Slot]) -> Repaired
   }
 
   Repaired { shares, to_rewrite }
+}
+
+// Returns the slots, with none for each share that a worker would be refused.
+pub fn empty_spoiled(layout: Layout, slots: [Slot]) -> List<Slot> {
+  List.filled_by(slots.size, index => {
+    share = try slots[index]
+    is_sound = index < layout.scheme.moduli.size and layout.read_heading(index, share) is not none
+    if is_sound { some(share) } else { none }
+  })
+}
+
+// Returns a fresh share for each position. It counts faults as reading does.
+fn rebuild(layout: Layout, slots: [Slot]) -> List<List<u8>> fails Refusal | Damage | Undecodable {
+  vote = hold_vote(layout, slots)
+  proof reading.winner_makes_sense(layout, slots, vote.heading)
+  write_values(layout, vote.heading, decode_all(layout, slots, vote))
 }
 
 // It keeps only the values, since an encoded number takes far more memory.

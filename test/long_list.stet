@@ -66,13 +66,13 @@ fn refuses_a_forged_count(forged_count: u64) -> Bool {
   }
 
   tasks.isolated(limits: tasks.Limits { cpu: :total(1s), memory: megabyte }, () => {
-    is_too_many_wrong(() => read_shares(scheme, slots))
-      and is_too_many_wrong(() => repair_shares(scheme, slots))
+    fails_with(:too_many_wrong, () => read_shares(scheme, slots))
+      and fails_with(:too_many_missing, () => repair_shares(scheme, slots))
   })
 }
 
-fn is_too_many_wrong<T>(call: fn() -> T fails Refusal | Damage | Undecodable) -> Bool {
-  _ = call() catch Damage(damage) { return damage is :too_many_wrong }
+fn fails_with<T>(expected: Damage, call: fn() -> T fails Refusal | Damage | Undecodable) -> Bool {
+  _ = call() catch Damage(damage) { return damage == expected }
   false
 }
 
@@ -83,7 +83,7 @@ fn main() -> u8 {
   }
 
   if not [u64(1) << 24, 1 << 40, 1 << 61, u64.max_value()].all(refuses_a_forged_count) {
-    Log.line("a forged count wasn't refused as too many wrong shares")
+    Log.line("a forged count wasn't refused as too many spoiled shares")
     return 1
   }
 

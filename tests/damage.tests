@@ -1,6 +1,6 @@
 // Damages shares at random, and compares reading and repair with a model that never sees a byte.
 import remainders {
-  Damage, Encoded, Faults, Range, Scheme, Slot, Undecodable, read_shares, repair_shares,
+  Damage, Encoded, Faults, Range, Scheme, Slot, Undecodable, read_share, read_shares, repair_shares,
   write_shares,
 }
 import ./samples { decoded, share_in }
@@ -13,7 +13,7 @@ type Harms = List<(u8, Harm)> where it.size <= 5
 // A stale share is one of a list that has a number more, or has wider bounds.
 type Harm = lose | garble(List<u8>) | change_heading(u8) | misplace | stale(Bool) | flip(u16)
 
-// What the model knows of a slot.
+// What the model knows of a slot. `spoiled` is a share that's spoiled on its own.
 type Held = empty | spoiled | share(Contents)
 data Contents { bounds: Range, remainders: List<Int> }
 
@@ -106,7 +106,6 @@ test "reading and repair agree with the model, whatever the damage" (
   (slots, model) = harmed(scheme, values, harms)
   (winner, spoiled) = model_vote(model, scheme.faults) catch damage {
     expect read_shares(scheme, slots) fails Damage(problem) and problem == damage
-    expect repair_shares(scheme, slots) fails Damage(problem) and problem == damage
     return
   }
 
@@ -149,4 +148,66 @@ test "reading and repair agree with the model, whatever the damage" (
   expect repaired.shares.map(share => some(share)) == written
   expect repaired.to_rewrite
     == positions(slots.size).filter(index => slots[index] != written[index])
+}
+
+// Repair counts a share that's spoiled on its own as missing, unless that makes too many and the
+// list can be read as it is.
+fn as_repair_counts(model: [Held], faults: Faults) -> List<Held> {
+  emptied = model.map(held => if held is :spoiled { Held.empty } else { held })
+  if emptied.count(held => held is :empty) <= faults.missing { return emptied }
+  _ = model_vote(model, faults) catch _ { return emptied }
+  model
+}
+
+test "repair agrees with the model when spoiled shares count as missing" (
+  width: Width,
+  missing: FaultCount,
+  wrong: FaultCount,
+  values: Values,
+  harms: Harms,
+) {
+  scheme = Scheme(Range(-50_000, 50_000), width, Faults { missing, wrong })
+  (slots, found) = harmed(scheme, values, harms)
+  model = as_repair_counts(found, scheme.faults)
+  (winner, spoiled) = model_vote(model, scheme.faults) catch damage {
+    expect repair_shares(scheme, slots) fails Damage(problem) and problem == damage
+    return
+  }
+
+  // The rest is the promise, which doesn't hold if the stale shares won, or a number has too many.
+  original = encode_all(scheme, values, 32_767)
+  if not agrees(:share(winner), contents(original, 0, scheme)) { return }
+  for place, number in original {
+    bad = positions(model.size).filter(index => {
+      spoiled.has(index)
+        or (model[index] is :share(own) and number.remainders[index] != own.remainders[place])
+    })
+
+    if bad.size > wrong { return }
+  }
+
+  written = write_shares(scheme, original)
+  repaired = repair_shares(scheme, slots)
+  expect repaired.shares.map(share => some(share)) == written
+  expect repaired.to_rewrite
+    == positions(slots.size).filter(index => slots[index] != written[index])
+}
+
+test "repair gives what it would if the shares that a worker is refused were emptied by hand" (
+  width: Width,
+  missing: FaultCount,
+  wrong: FaultCount,
+  values: Values,
+  harms: Harms,
+) {
+  scheme = Scheme(Range(-50_000, 50_000), width, Faults { missing, wrong })
+  (slots, _) = harmed(scheme, values, harms)
+  var by_hand = copy slots
+  for index, slot in slots {
+    share = slot else continue
+    _ = read_share(scheme, index, share) catch _ { by_hand[index] = none }
+  }
+
+  expected = repair_shares(scheme, by_hand) catch _ { return }
+  expect repair_shares(scheme, slots) == expected
 }

@@ -3,16 +3,30 @@ import remainders {
   repair_shares, write_shares,
 }
 import ./samples {
-  byte_scheme, flipped_sample, sample_slots, share_in, spoiled_samples, wiped_sample,
+  byte_scheme, decoded, flipped_sample, sample_list, sample_slots, share_in, spoiled_samples,
+  wiped_sample,
 }
 
 fn restored(written: [Slot], to_rewrite: [Int]) -> Repaired {
   Repaired { shares: List.filled_by(written.size, index => share_in(written, index)), to_rewrite }
 }
 
+fn wiped_at(take slots: List<Slot>, index: Int, byte: u8 = 0) -> List<Slot> {
+  slots[index] = List.filled(share_in(slots, index).size, byte)
+  slots
+}
+
+// A share that's sound on its own, but is of a list without the sample's last number.
+fn stale_share(index: Int) -> List<u8> {
+  share_in(write_shares(byte_scheme(), sample_list()[..2]), index)
+}
+
+// It has the same moduli as `byte_scheme`, and so the same shares.
+fn three_missing() -> Scheme { Scheme(byte_scheme().range, 8, Faults { missing: 3 }) }
+
 expect repair_shares(byte_scheme(), sample_slots()) == restored(sample_slots(), [])
 
-test "an empty slot and a spoiled share are rebuilt" {
+test "an empty slot and a spoiled share are rebuilt, though only one part may be missing" {
   expect repair_shares(byte_scheme(), each(spoiled_samples())) == restored(sample_slots(), [1, 4])
 }
 
@@ -33,12 +47,16 @@ test "repair fails at the first number that can't be decoded" {
   ) fails Undecodable { place: 1, damage: :too_many_wrong }
 }
 
-test "repair fails as reading does" {
+test "repair fails if too many shares are lost or wiped, or for another count of slots" {
   var emptied = wiped_sample()
   (emptied[0], emptied[1]) = (none, none)
-  expect repair_shares(byte_scheme(), wiped_sample()) fails Damage.too_many_wrong
+  expect repair_shares(byte_scheme(), wiped_sample()) fails Damage.too_many_missing
   expect repair_shares(byte_scheme(), emptied) fails Damage.too_many_missing
   expect repair_shares(byte_scheme(), sample_slots()[..5]) fails Refusal.needs_slot_count(6)
+  expect repair_shares(
+    byte_scheme(),
+    sample_slots() + sample_slots(),
+  ) fails Refusal.needs_slot_count(6)
 }
 
 test "the shares of an empty list are rebuilt" {
@@ -58,4 +76,75 @@ test "a flipped bit after the last remainder harms no number, but its share is t
   slots[1] = share
   expect read_shares(scheme, slots) == numbers
   expect repair_shares(scheme, slots) == restored(written, [1])
+}
+
+test "a share that's spoiled on its own leaves the allowance for a wrong part" {
+  good = share_in(sample_slots(), 4)
+  bad_shares: List<List<u8>> = [
+    List.filled(good.size, u8(0)),
+    [],
+    good[..good.size - 1],
+    share_in(sample_slots(), 3),
+  ]
+  var slots = flipped_sample([(0, 0)])
+  slots[4] = each(bad_shares)
+  expect repair_shares(byte_scheme(), slots) == restored(sample_slots(), [0, 4])
+}
+
+test "beside a wiped share, each number can have its own wrong part" {
+  slots = wiped_at(flipped_sample([(0, 0), (2, 1), (5, 2)]), 4)
+  expect repair_shares(byte_scheme(), slots) == restored(sample_slots(), [0, 2, 4, 5])
+}
+
+test "a wiped share and a stale one are repaired, though they can't be read" {
+  var slots = wiped_at(sample_slots(), 4)
+  slots[2] = stale_share(2)
+  expect repair_shares(byte_scheme(), slots) == restored(sample_slots(), [2, 4])
+  expect read_shares(byte_scheme(), slots) fails Damage.too_many_wrong
+}
+
+test "beside a wiped share, repair fails at the first number with two wrong parts" {
+  slots = wiped_at(flipped_sample([(0, 2), (2, 2)]), 4)
+  expect repair_shares(byte_scheme(), slots) fails Undecodable { place: 2, damage: :too_many_wrong }
+}
+
+test "reading still names a wiped share as wrong" {
+  slots = wiped_at(sample_slots(), 4)
+  first = read_shares(byte_scheme(), slots)[0]
+  expect first.remainders == [36, 12, 247, 241, 0, 232]
+  expect first.decode() == decoded(1000, [], [4])
+  expect repair_shares(byte_scheme(), slots) == restored(sample_slots(), [4])
+}
+
+test "shares that are spoiled on their own are repaired where no part may be wrong" {
+  var slots = wiped_at(sample_slots(), 2, 255)
+  slots[0] = none
+  good = share_in(slots, 4)
+  slots[4] = copy good[..good.size - 1]
+  expect repair_shares(three_missing(), slots) == restored(sample_slots(), [0, 2, 4])
+  expect read_shares(three_missing(), slots) fails Damage.too_many_wrong
+}
+
+test "a share that's only outvoted still counts as wrong" {
+  var slots = sample_slots()
+  slots[4] = stale_share(4)
+  expect repair_shares(three_missing(), slots) fails Damage.too_many_wrong
+}
+
+test "a wiped share is repaired where no part may be missing" {
+  scheme = Scheme(byte_scheme().range, 8, Faults { wrong: 1 })
+  written = write_shares(scheme, [Encoded(scheme, 1000, scheme.range)])
+  index = each(0..5)
+  expect repair_shares(scheme, wiped_at(written, index)) == restored(written, [index])
+}
+
+test "where a wiped share has to count as wrong, repair names the number with another wrong part" {
+  var slots = wiped_at(flipped_sample([(0, 1)]), 4)
+  slots[1] = none
+  expect repair_shares(byte_scheme(), slots) fails Undecodable { place: 1, damage: :too_many_wrong }
+}
+
+test "two wiped shares are too many missing, as two lost ones are" {
+  slots = wiped_at(wiped_at(sample_slots(), 1), 4)
+  expect repair_shares(byte_scheme(), slots) fails Damage.too_many_missing
 }
