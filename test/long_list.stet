@@ -15,27 +15,31 @@ fn byte_scheme() -> Scheme {
 
 fn value_at(place: Int) -> Int { 19 * place - 950_000 }
 
-// One disk is lost, and every number has a flipped bit on one of the others.
-fn damaged(written: [Slot]) -> List<Slot> {
+// The last disk holds `last`, and every number has the bit `flip` flipped on one of the others.
+fn damaged(written: [Slot], take last: Slot, flip: u8) -> List<Slot> {
   var slots = copy written
-  slots[5] = none
+  slots[5] = last
   for place in 0..count {
-    if edit slots[place % 5] is some(share) { share[share.size - count + place] ^= 4 }
+    if edit slots[place % 5] is some(share) { share[share.size - count + place] ^= flip }
   }
 
   slots
 }
 
-// This should take about a second.
-fn repairs_a_long_list() -> Bool {
-  scheme = byte_scheme()
-  written = write_shares(
+fn long_list_shares(scheme: Scheme) -> List<Slot> {
+  write_shares(
     scheme,
     List.filled_by(count, place => Encoded(scheme, value_at(place), scheme.range)),
   )
+}
+
+// This should take about a second.
+fn repairs_a_long_list() -> Bool {
+  scheme = byte_scheme()
+  written = long_list_shares(scheme)
   if not written.all(slot => slot is some(share) and share.size <= 100_064) { return false }
 
-  slots = damaged(written)
+  slots = damaged(written, none, 4)
   repaired = tasks.isolated(
     limits: tasks.Limits { cpu: :total(10s), memory: 24 * megabyte },
     () => repair_shares(scheme, slots),
@@ -52,6 +56,18 @@ fn repairs_a_long_list() -> Bool {
   numbers.size == count
     and repaired.shares.map(share => some(share)) == written
     and repaired.to_rewrite == [0, 1, 2, 3, 4, 5]
+}
+
+fn repairs_a_wiped_disk() -> Bool {
+  scheme = byte_scheme()
+  written = long_list_shares(scheme)
+  last = written[5] else return false
+  slots = damaged(written, List.filled(last.size, u8(0)), 1)
+  repaired = tasks.isolated(
+    limits: tasks.Limits { cpu: :total(10s), memory: 24 * megabyte },
+    () => repair_shares(scheme, slots),
+  )
+  repaired.shares.map(share => some(share)) == written and repaired.to_rewrite == [0, 1, 2, 3, 4, 5]
 }
 
 // Every heading has the right check, and gives a count of numbers that aren't there.
@@ -79,6 +95,11 @@ fn fails_with<T>(expected: Damage, call: fn() -> T fails Refusal | Damage | Unde
 fn main() -> u8 {
   if not repairs_a_long_list() {
     Log.line("a long list's shares were too large, or didn't come back")
+    return 1
+  }
+
+  if not repairs_a_wiped_disk() {
+    Log.line("a long list with a wiped share didn't come back")
     return 1
   }
 
