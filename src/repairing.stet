@@ -1,10 +1,15 @@
 // Rebuilds every share of a list from those that are left.
+part repairing_proof
+
 import big { Integer }
 import ./encoded { Damage }
 import ./layout { Heading, Layout }
 import ./modular
 import ./moduli { Modulus }
-import ./reading { Vote, hold_vote, is_outcome, read_number, stand_for }
+import ./reading {
+  Vote, empty_slots, gives, hold_vote, is_empty, is_outcome, is_readable, is_spoiled, is_wrong,
+  read_number, spoiled_slots, stand_for, wrong_slots,
+}
 import ./refusal { Refusal }
 import ./writing { Slot }
 
@@ -20,43 +25,62 @@ pub Undecodable is Shown {
 
 pub fn repair_shares(layout: Layout, slots: [Slot]) -> Repaired
     fails Refusal | Damage | Undecodable {
+  spec emptied = empty_spoiled(layout, slots)
+
+  // A list comes back if it's within the promise, whichever way the spoiled shares are counted.
   claim every heading: Heading {
     every values: List<Integer> {
-      if stand_for(layout, slots, heading, values) {
+      if stand_for(layout, slots, heading, values) or stand_for(layout, emptied, heading, values) {
         succeeds and are_shares_of(result.shares, layout, heading, values)
       }
     }
+  }
+
+  // No list comes back that would take more damage than promised to explain.
+  claim if succeeds {
+    explains(layout, emptied, result.shares) or explains(layout, slots, result.shares)
   }
 
   claim if succeeds {
     result.shares.size == slots.size and result.to_rewrite == differing(slots, result.shares)
   }
 
-  // Until it starts to decode, it fails as reading the emptied slots does, unless these can be
-  // read.
-  spec emptied = empty_spoiled(layout, slots)
-  spec can_read = hold_vote(layout, slots) succeeds
-  claim (succeeds or fails Undecodable(_)) == (can_read or hold_vote(layout, emptied) succeeds)
-  claim if hold_vote(layout, emptied) fails Damage(damage) {
-    can_read or (fails Damage(same) and same == damage)
-  }
+  // Until it starts to decode, it fails as reading the emptied slots would, unless the list can be
+  // read as it is.
+  spec has_every_slot = slots.size == layout.scheme.moduli.size
+  spec too_many_missing = empty_slots(emptied).size > layout.scheme.faults.missing
+  claim (succeeds or fails Undecodable(_)) == (can_read(layout, slots) or can_read(layout, emptied))
+  claim (fails Refusal(_)) == not has_every_slot
+  claim (fails Damage.too_many_missing)
+    == (has_every_slot and too_many_missing and not can_read(layout, slots))
 
+  proof emptying_loses_no_list(layout, slots, emptied)
   shares = rebuild(layout, empty_spoiled(layout, slots)) catch Damage.too_many_missing {
     // A list that's within the promise as it's read has to be repaired too (rule 10 in NOTES.md).
     // There the spoiled shares count as wrong.
     rebuild(layout, slots) catch Damage(_) { fail Damage.too_many_missing }
   }
 
-  var to_rewrite = List<Int>()
+  to_rewrite = find_differing(slots, shares)
+  Repaired { shares, to_rewrite }
+}
+
+fn find_differing(slots: [Slot], shares: [List<u8>]) -> List<Int> {
+  proved require slots.size == shares.size
+  claim result == differing(slots, shares)
+
+  var positions = List<Int>()
   for index, share in shares {
-    if slots[index] != share { to_rewrite.push(index) }
+    if slots[index] != share { positions.push(index) }
   }
 
-  Repaired { shares, to_rewrite }
+  positions
 }
 
 // Returns the slots, with none for each share that a worker would be refused.
 pub fn empty_spoiled(layout: Layout, slots: [Slot]) -> List<Slot> {
+  claim are_emptied(result, layout, slots)
+
   List.filled_by(slots.size, index => {
     share = try slots[index]
     is_sound = index < layout.scheme.moduli.size and layout.read_heading(index, share) is not none
@@ -66,6 +90,24 @@ pub fn empty_spoiled(layout: Layout, slots: [Slot]) -> List<Slot> {
 
 // Returns a fresh share for each position. It counts faults as reading does.
 fn rebuild(layout: Layout, slots: [Slot]) -> List<List<u8>> fails Refusal | Damage | Undecodable {
+  claim every heading: Heading {
+    every values: List<Integer> {
+      if stand_for(layout, slots, heading, values) {
+        succeeds and are_shares_of(result, layout, heading, values)
+      }
+    }
+  }
+
+  claim if succeeds {
+    result.size == slots.size and explains(layout, slots, result)
+  }
+
+  spec has_every_slot = slots.size == layout.scheme.moduli.size
+  claim (succeeds or fails Undecodable(_)) == can_read(layout, slots)
+  claim (fails Refusal(_)) == not has_every_slot
+  claim (fails Damage.too_many_missing)
+    == (has_every_slot and empty_slots(slots).size > layout.scheme.faults.missing)
+
   vote = hold_vote(layout, slots)
   proof reading.winner_makes_sense(layout, slots, vote.heading)
   write_values(layout, vote.heading, decode_all(layout, slots, vote))
@@ -74,13 +116,20 @@ fn rebuild(layout: Layout, slots: [Slot]) -> List<List<u8>> fails Refusal | Dama
 // It keeps only the values, since an encoded number takes far more memory.
 fn decode_all(layout: Layout, slots: [Slot], vote: Vote) -> List<Integer> fails Undecodable {
   proved require is_outcome(vote, layout, slots)
-  claim if succeeds { result.size == vote.heading.count }
+  claim if succeeds { stand_for(layout, slots, vote.heading, result) }
   claim every expected: List<Integer> {
     if stand_for(layout, slots, vote.heading, expected) { succeeds and result == expected }
   }
 
   var values = List<Integer>()
   for place in 0..vote.heading.count {
+    invariant values.size == place
+    invariant every done, value in values {
+      vote.heading.bounds.holds(value.value())
+        and wrong_slots(layout, slots, vote.heading, done, value.value()).size
+          <= layout.scheme.faults.wrong
+    }
+
     // Within the promise, each value so far is the exact one.
     invariant every expected: List<Integer> {
       if stand_for(layout, slots, vote.heading, expected) { values == expected[..place] }
@@ -109,6 +158,14 @@ fn decode_all(layout: Layout, slots: [Slot], vote: Vote) -> List<Integer> fails 
       decoded.value.equals_by_value(expected[place])
     }
 
+    proof reading.reading_counts_every_fault(
+      number,
+      layout,
+      slots,
+      vote.heading,
+      place,
+      decoded.value.value(),
+    )
     values.push(decoded.value)
   }
 
@@ -129,6 +186,31 @@ fn write_values(layout: Layout, heading: Heading, values: [Integer]) -> List<Lis
   }
 
   shares
+}
+
+// Whether `emptied` has each share that's sound on its own, and nothing in any other slot.
+pub spec fn are_emptied(emptied: [Slot], layout: Layout, slots: [Slot]) -> Bool {
+  emptied.size == slots.size and every index, slot in emptied {
+    if any heading: Heading { gives(layout, slots, heading, index) } {
+      slot == slots[index]
+    } else {
+      slot is none
+    }
+  }
+}
+
+// Whether few enough slots are empty or spoiled for reading to succeed.
+pub spec fn can_read(layout: Layout, slots: [Slot]) -> Bool {
+  any heading: Heading { is_readable(layout, slots, heading) }
+}
+
+// Whether the shares are those of a list that could come to these slots by the promised faults.
+pub spec fn explains(layout: Layout, slots: [Slot], shares: [List<u8>]) -> Bool {
+  any heading: Heading {
+    any values: List<Integer> {
+      stand_for(layout, slots, heading, values) and are_shares_of(shares, layout, heading, values)
+    }
+  }
 }
 
 // Whether these are all the shares of an undamaged list of these values.
