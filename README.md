@@ -66,9 +66,11 @@ expect slots == written
 | `repair_shares(scheme, slots)` | Decodes every number. Returns fresh `shares`, and the positions `to_rewrite`, whose slots are empty or differ from those. |
 | `read_share(scheme, index, share)`, `write_share(scheme, index, parts)` | Go from one share to a list of `Part`s and back, for a worker. |
 
-A share is *spoiled* if its heading is damaged or makes no sense, if its size isn't what its heading implies, or if it's for another position, range or set of moduli. `read_share` refuses those. Among a list's shares, one is also spoiled if its count and bounds aren't those that most give. A spoiled share's position holds 0 in every number, and is disputed.
+A share is *spoiled* if its heading is damaged or makes no sense, if its size isn't what its heading implies, or if it's for another position, range or set of moduli. Such a share is spoiled *on its own*, and `read_share` refuses it. Among a list's shares, one is also spoiled if it's *outvoted*: its count and bounds aren't those that most give. When a list is read, a spoiled share's position holds 0 in every number, is disputed, and so counts as wrong.
 
-Reading and repair fail with a `Damage` if too many slots are empty, or else if too many shares are spoiled. Repair can also fail with an `Undecodable`, which has the `place` of the first number that can't be decoded, counting from 0, and its `damage`.
+Repair counts a share that's spoiled on its own as a missing part, as if you'd emptied its slot. That leaves the allowance for wrong parts to outvoted shares and to the damage that no heading shows. **So repair may succeed where reading fails.** Rewrite the shares that it lists, and then read. If counting them as missing makes too many, but the list can be read as it is, repair counts them as wrong, as reading does. That's how it mends the two disks above.
+
+Reading fails with a `Damage` if too many slots are empty, or else if too many shares are spoiled. Repair only fails with one where reading does too: `:too_many_missing` if too many slots are empty or hold a share that's spoiled on its own, or else `:too_many_wrong` if too many shares are outvoted. It can also fail with an `Undecodable`, which has the `place` of the first number that can't be decoded, counting from 0, and its `damage`.
 
 ## What to watch for
 - **The promise is about the number that you decode.** A part that's bad in any operand can be bad in the result, so faults in different positions add up.
@@ -77,12 +79,12 @@ Reading and repair fail with a `Damage` if too many slots are empty, or else if 
 - **A dispute belongs to the gathered number alone.** Decoding that number counts and names a disputed position as wrong, even if the copy that it holds is the right one. In `remainders`, `parts()` and arithmetic, that copy is an ordinary remainder, which from then on is named only if it's wrong. So decode the gathered number itself to learn of every bad copy.
 - **So does the dispute of a number that was read with a spoiled share.** Arithmetic and writing take its 0 as an ordinary remainder. Writing that list back stores the zeros under a good heading, so use `repair_shares` to mend a disk.
 - **A share's check covers only its heading.** Only decoding finds a wrong remainder, and that takes spares for wrong parts. Nor does a heading name its list, so a share of another with the same count and bounds isn't spoiled, and just has wrong parts. Past the promise, repair can decode another number, and then its shares hold that one.
-- **Decoding doesn't trade spares.** It refuses anything past either count, so `Faults { wrong: 1 }` tolerates no missing part.
+- **Decoding doesn't trade spares.** It refuses anything past either count, so `Faults { wrong: 1 }` tolerates no missing part. Nor does repair divide the shares that are spoiled on their own between the two counts. Under 1 missing and 1 wrong, two wiped disks are too many missing, though it mends both if you empty one of their slots.
 - **More wrong parts than promised can look like another number's,** and then that number comes back. Spares for missing parts make this rarer, while they're unused. A list that was wiped to zeros reads as 0. Parts aren't secret or signed.
 - **Arithmetic reduces an impossible remainder,** which is one that's negative or isn't below its modulus. So a list that's all -1 goes into a sum as the number -1: mark a missing part with `none`.
 - **Time grows with the square of the number of parts,** and faster when many are wrong. Decoding took about 2 microseconds for 64 bits with one part wrong, 14 ms for 4,096 bits with 50 wrong, and over a second with 200 wrong parts of 64 bits. Picking 3,000 moduli took 0.3 seconds, so make a scheme once. Finding that a width has too few took 2 seconds for 16 bits, and 30 for 18. Nothing caps the range or the counts of faults at a size that's quick, so limit any that come from untrusted input.
 - **Each `Part` has its own copy of the scheme and the bounds,** so the memory for `parts()` grows with the square of their number too: 150 MB for 3,000. With that many, use `remainders`.
-- **A list that's read takes far more memory than its shares,** since each number or part has its own copy of the scheme. It's in proportion to their size, by a factor that only the scheme sets: about 450 bytes a number with six parts, and 36 KB with 1,500. Repair keeps only the values. With six parts, it took 0.2 seconds for 100,000 numbers, and 16 for ten million.
+- **A list that's read takes far more memory than its shares,** since each number or part has its own copy of the scheme. It's in proportion to their size, by a factor that only the scheme sets: about 450 bytes a number with six parts, and 36 KB with 1,500. Repair keeps only the values, and a copy of the shares. With six parts, it took 0.2 seconds for 100,000 numbers, and 16 for ten million.
 
 ## What's proved
 These hold for integers of any size, and for every scheme.
@@ -118,7 +120,10 @@ These hold for integers of any size, and for every scheme.
 - Any one changed byte of a heading spoils its share. A flipped bit after the heading changes one remainder at most.
 - Reading succeeds exactly when there's a slot for each position, few enough are empty, and some count and bounds leave few enough spoiled. Only one count and bounds can do that. Every number gets those bounds, and what each share holds for it, or a disputed 0 for a spoiled share. A worker gets the same remainders from a share that isn't spoiled on its own, and is refused any other.
 - Whatever the bad bytes are, each number whose faults are within the promise decodes to its exact integer, with just those faults named.
-- If every number's are, repair gives byte for byte the shares that the undamaged list is written as. Whenever it succeeds, it lists just the positions whose slots don't hold their fresh share.
+- If every number's are, repair gives byte for byte the shares that the undamaged list is written as. That holds whether the shares that are spoiled on their own all count as missing, or all as wrong.
+- Whenever repair would succeed with those shares' slots emptied, it succeeds without that, and gives the same shares and the same positions to rewrite.
+- Whenever repair succeeds, its shares are those of a list that the promised faults would explain, counted in one of those two ways. That holds because decoding checks its answer on every call. It lists just the positions whose slots don't hold their fresh share.
+- Repair gets as far as decoding exactly when the list can be read, either as it is or with those slots emptied. Otherwise, given a slot for each position, it fails as reading the emptied slots would.
 - Reading and repair never believe a count that's more than the bits in one of the shares that they were given.
 
 Each of those calls always ends, and doesn't panic, given enough memory and stack. No proof says how long one takes. The proofs rely on the claims of Stet's standard library and of its `big` and `cursor` libraries.
