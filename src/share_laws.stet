@@ -114,6 +114,8 @@ proof fn fresh_shares_are_sound(layout: Layout, slots: [Slot], shares: [List<u8>
     }
   } by {
     reading.winner_makes_sense(layout, slots, heading)
+
+    // Each was written with the list's heading, which reads back.
     prove every index, share in shares { layout.has_heading(share, index, heading) } by {
       a_share_reads_back(
         layout,
