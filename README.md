@@ -89,10 +89,12 @@ Reading fails with a `Damage` if too many slots are empty, or else if too many s
 ## What's proved
 These hold for integers of any size, and for every scheme.
 
+A number is *within the promise* if its bounds are true, and no more of its parts are missing or wrong than the scheme allows. Past the promise, nothing proves that damage is noticed: decoding and repair can give another number, and then name good parts as wrong.
+
 **Making a scheme**
 - The moduli have no common factors, and their remainders fit the width.
 - They're exactly those that the rule in src/theory/choice.stet gives, which looks only at the range's size, the width and the number of spares.
-- A scheme is refused only if no moduli that fit both the width and an Int would do, and then with `:parts_too_narrow`. Moduli would do if they had no common factors, outnumbered the spares, and could tell the range's numbers apart without their spares.
+- A scheme is refused only if no choice of moduli would work, and then with `:parts_too_narrow`. To work, they have to fit both the width and an Int, have no common factors, outnumber the spares, and tell the range's numbers apart without the spares.
 
 **Encoding and arithmetic**
 - Encoding gives the value's true remainders. A sum, difference or product has the right remainder wherever both operands did, whether it's worked out whole or a part at a time.
@@ -104,27 +106,35 @@ These hold for integers of any size, and for every scheme.
 - Each gathered remainder is the smallest copy that was given for its position, and is missing only if there was none. So if all the copies fit the width, so do the gathered remainders and the parts that they split into.
 - Parts of the right scheme are refused just when their copies disagree in more positions than may be wrong.
 - Gathered bounds are the smallest that cover every part's, or the protected range if there are no parts.
-- A number that's split and gathered is equal to the original, except that it forgets any dispute. That takes at least one part that isn't missing.
+- Unless all its parts are missing, a number that's split and gathered is equal to the original, except that it forgets any dispute.
 - Encoding, `from_remainders` and arithmetic never give a number a dispute.
 
 **Decoding**
-- With no more missing or wrong parts than promised, `decode` returns the exact integer, if that's within the bounds, and names just the missing and the wrong parts.
-- That holds for gathered parts too, in any order and with repeats, if the integer is within any one part's bounds. A position counts as wrong if any of its copies is. The exact integer also comes back from the gathered number's remainders and bounds, once they're stored and read back.
-- Whatever the damage, decoding a gathered number counts just the positions that had no copy as missing, and just those that had a wrong copy as wrong.
-- Whatever the damage, `decode` only returns a number that's within the bounds and that the promised faults would explain. That holds because it checks its answer on every call.
+- Within the promise, `decode` returns the exact integer, and names just the missing and the wrong parts.
+- That holds for gathered parts too, in any order and with repeats. A position is missing if it had no copy, and wrong if any of its copies is. Only one part's bounds need be true.
+- Within the promise, a gathered number's remainders and bounds can be stored and read back, and still give the exact integer.
+- Whatever the damage, a number that `decode` returns is within the bounds. The parts that it names are just those that are missing or that disagree with *that* number, and they're no more than promised. This is checked on every call. For gathered parts, every copy counts.
 - Whatever the damage, it guesses the number at most once, and once more for each wrong part that was promised. Guessing is the slow step.
 
-**Shares**
-- Writing is refused exactly when a number is of another scheme, or a position is missing from only some. A share's bytes depend only on the scheme, the position, the reduced remainders and the smallest bounds that cover the list's. A worker writes the same bytes from its parts.
+**Writing and reading shares**
+- Writing is refused exactly when a number is of another scheme, or a position is missing from only some of the numbers.
+- A share's bytes depend only on the scheme, the position, the reduced remainders and the smallest bounds that cover every number's. A worker writes the same bytes from its parts.
 - A share that was written isn't spoiled on its own, and holds each number's remainder, reduced.
 - Any one changed byte of a heading spoils its share. A flipped bit after the heading changes one remainder at most.
-- Reading succeeds exactly when there's a slot for each position, few enough are empty, and some count and bounds leave few enough spoiled. Only one count and bounds can do that. Every number gets those bounds, and what each share holds for it, or a disputed 0 for a spoiled share. A worker gets the same remainders from a share that isn't spoiled on its own, and is refused any other.
-- Whatever the bad bytes are, each number whose faults are within the promise decodes to its exact integer, with just those faults named.
-- If every number's are, repair gives byte for byte the shares that the undamaged list is written as. That holds whether the shares that are spoiled on their own all count as missing, or all as wrong.
-- Whenever repair would succeed with those shares' slots emptied, it succeeds without that, and gives the same shares and the same positions to rewrite.
-- Whenever repair succeeds, its shares are those of a list that the promised faults would explain, counted in one of those two ways. That holds because decoding checks its answer on every call. It lists just the positions whose slots don't hold their fresh share.
-- Repair gets as far as decoding exactly when the list can be read, either as it is or with those slots emptied. Otherwise, given a slot for each position, it fails as reading the emptied slots would.
-- Reading and repair never believe a count that's more than the bits in one of the shares that they were given.
+- Reading succeeds exactly when there's a slot for each position, no more are empty than may be missing, and no more are spoiled than may be wrong. A tied vote on the count and bounds is never read.
+- Each number that's read gets the list's bounds, and what each share holds for it, or a disputed 0 for a spoiled share.
+- A worker gets the remainders that its share holds, and is refused exactly when that share is spoiled on its own.
+- Whatever the bad bytes are, each number that's within the promise decodes to its exact integer, with just its faults named. Here every spoiled share counts as wrong.
+- A forged count can't make reading or repair take on more numbers than the largest share has bits.
+
+**Repair**
+
+Repair counts the shares that are spoiled on their own either all as missing or all as wrong. Here a list is within the promise if all its numbers are, in one of those two ways.
+- Within the promise, repair gives byte for byte the shares that the undamaged list is written as.
+- Whenever repair would succeed if you emptied the slots of the shares that are spoiled on their own, it succeeds without that, and gives the same shares and the same positions to rewrite.
+- It lists just the positions whose slots don't hold their fresh share.
+- Whatever the damage, it only gives the shares of a list that could have come to your slots within the promise. Decoding checks this on every call.
+- Given a slot for each position, it fails with a `Damage` exactly when reading would fail both with and without that emptying. It's the `Damage` that reading the emptied slots would give.
 
 Each of those calls always ends, and doesn't panic, given enough memory and stack. No proof says how long one takes. The proofs rely on the claims of Stet's standard library and of its `big` and `cursor` libraries.
 
@@ -134,7 +144,8 @@ Each of those calls always ends, and doesn't panic, given enough memory and stac
 - That garbage is refused quickly when there are many spares for missing parts (test/limits.stet).
 - That shares have the bytes that FORMAT.md gives. src/layout.tests pins its example.
 - That a share of another position, range or set of moduli is spoiled. The last two rest on SHA-256.
-- That the place in an `Undecodable` is the first.
+- Which number an `Undecodable` names, and the `damage` that it gives.
+- That the five calls for shares in remainders.stet hand their arguments to the proved code in src/, and return its answer. Each is one line.
 - The time and memory that reading and repair take, for 100,000 numbers and for forged counts (test/long_list.stet).
 
 ## What's checked at run time
