@@ -13,8 +13,14 @@ import ./reading {
 import ./refusal { Refusal }
 import ./writing { Slot }
 
-// A fresh share for each position, and in order, the positions whose slots don't hold theirs.
-pub data Repaired { shares: List<List<u8>>, to_rewrite: List<Int> }
+pub data Repaired {
+  // A fresh share for each position.
+  shares: List<List<u8>>,
+  // In order, the positions whose slots don't hold theirs.
+  to_rewrite: List<Int>,
+  // Whether the lost slots took every spare, so that a wrong remainder would have gone unnoticed.
+  is_unchecked: Bool = false,
+}
 
 // The first number of a list that couldn't be decoded, counting from 0, and why.
 pub data Undecodable { place: Int, damage: Damage }

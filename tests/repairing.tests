@@ -24,6 +24,15 @@ fn stale_share(index: Int) -> List<u8> {
 // It has the same moduli as `byte_scheme`, and so the same shares.
 fn three_missing() -> Scheme { Scheme(byte_scheme().range, 8, Faults { missing: 3 }) }
 
+fn shares_of(scheme: Scheme, values: [Int]) -> List<Slot> {
+  write_shares(scheme, values.map(value => Encoded(scheme, value, scheme.range)))
+}
+
+// The shares of the sample's values, with the whole range as their bounds.
+fn originals(scheme: Scheme = byte_scheme()) -> List<Slot> { shares_of(scheme, [1000, 0, -7]) }
+
+fn unchecked(take repaired: Repaired) -> Repaired { Repaired { ..repaired, is_unchecked: true } }
+
 expect repair_shares(byte_scheme(), sample_slots()) == restored(sample_slots(), [])
 
 test "an empty slot and a spoiled share are rebuilt, though only one part may be missing" {
@@ -147,4 +156,26 @@ test "where a wiped share has to count as wrong, repair names the number with an
 test "two wiped shares are too many missing, as two lost ones are" {
   slots = wiped_at(wiped_at(sample_slots(), 1), 4)
   expect repair_shares(byte_scheme(), slots) fails Damage.too_many_missing
+}
+
+test "a repair that makes a new number of a half overwritten list is unchecked" {
+  scheme = Scheme(byte_scheme().range, 8, Faults { missing: 1 })
+  newer = shares_of(scheme, [1009, 0, -7])
+  var slots = originals(scheme)
+  (slots[0], slots[1]) = (newer[0], newer[1])
+  expect repair_shares(scheme, slots) fails Undecodable { place: 0, damage: :too_many_wrong }
+
+  share = share_in(newer, 1)
+  slots[1] = copy share[..share.size - 1]
+  invented = shares_of(scheme, [849_640, 0, -7])
+  expect repair_shares(scheme, slots) == unchecked(restored(invented, [1]))
+}
+
+test "a repair is unchecked once its only spare is lost, even if it's right" {
+  scheme = Scheme(byte_scheme().range, 8, Faults { missing: 1 })
+  var slots = originals(scheme)
+  expect repair_shares(scheme, slots) == restored(originals(scheme), [])
+
+  slots[1] = none
+  expect repair_shares(scheme, slots) == unchecked(restored(originals(scheme), [1]))
 }
