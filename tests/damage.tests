@@ -9,6 +9,7 @@ type FaultCount = Int where 0 <= it <= 2
 type Width = Int where 6 <= it <= 64
 type Values = List<i16> where it.size <= 5
 type Harms = List<(u8, Harm)> where it.size <= 5
+type Losses = List<u8> where it.size <= 4
 
 // A stale share is one of a list that has a number more, or has wider bounds.
 type Harm = lose | garble(List<u8>) | change_heading(u8) | misplace | stale(Bool) | flip(u16)
@@ -210,4 +211,37 @@ test "repair gives what it would if the shares that a worker is refused were emp
 
   expected = repair_shares(scheme, by_hand) catch _ { return }
   expect repair_shares(scheme, slots) == expected
+}
+
+fn lost_positions(model: [Held]) -> List<Int> {
+  positions(model.size).filter(index => model[index] is not :share(_))
+}
+
+test "a repair is unchecked just when the lost slots are as many as the spares" (
+  width: Width,
+  missing: FaultCount,
+  wrong: FaultCount,
+  values: Values,
+  harms: Harms,
+) {
+  scheme = Scheme(Range(-50_000, 50_000), width, Faults { missing, wrong })
+  (slots, model) = harmed(scheme, values, harms)
+  repaired = repair_shares(scheme, slots) catch _ { return }
+  expect repaired.is_unchecked == (lost_positions(model).size == missing + 2 * wrong)
+}
+
+test "however many slots are lost, one wrong remainder never gets into a checked repair" (
+  width: Width,
+  missing: FaultCount,
+  wrong: FaultCount,
+  values: Values,
+  losses: Losses,
+  flip: (u8, u16),
+) {
+  scheme = Scheme(Range(-50_000, 50_000), width, Faults { missing, wrong })
+  harms = losses.map(index => (index, Harm.lose)) + [(flip.0, Harm.flip(flip.1))]
+  (slots, _) = harmed(scheme, values, harms)
+  repaired = repair_shares(scheme, slots) catch _ { return }
+  written = write_shares(scheme, encode_all(scheme, values, 32_767))
+  expect repaired.is_unchecked or repaired.shares.map(share => some(share)) == written
 }
