@@ -20,6 +20,7 @@
 13. The same list always gives the same bytes.
 14. Whenever repair would succeed if I emptied the slots of the shares that are spoiled on their own, it succeeds without that, and gives the same shares and the same positions to rewrite.
 15. Repair lists just the positions whose slots don't hold their fresh share.
+16. A repair is unchecked just when the lost slots are as many as the scheme's spares. A slot is lost if it's empty, or holds a share that's spoiled on its own. One wrong remainder never gets into a checked repair's shares.
 
 ## Other rules
 - The choice of moduli never changes, since stored parts depend on it. They're taken from the largest that fits downward, and from prime powers alone if that runs out. They're listed in rising order.

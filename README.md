@@ -63,14 +63,18 @@ expect slots == written
 |-|-|
 | `write_shares(scheme, numbers)` | Returns a slot for each position. The list gets the smallest bounds that cover every number's. A position that's missing from all the numbers leaves its slot empty, and one that's missing from only some is refused. |
 | `read_shares(scheme, slots)` | Returns the encoded numbers, each with the list's bounds. An empty slot is a missing part in every number. |
-| `repair_shares(scheme, slots)` | Decodes every number. Returns fresh `shares`, and the positions `to_rewrite`, whose slots are empty or differ from those. |
+| `repair_shares(scheme, slots)` | Decodes every number. Returns fresh `shares`, the positions `to_rewrite`, whose slots are empty or differ from those, and whether it `is_unchecked`. |
 | `read_share(scheme, index, share)`, `write_share(scheme, index, parts)` | Go from one share to a list of `Part`s and back, for a worker. |
 
 A share is *spoiled* if its heading is damaged or makes no sense, if its size isn't what its heading implies, or if it's for another position, range or set of moduli. Such a share is spoiled *on its own*, and `read_share` refuses it. Among a list's shares, one is also spoiled if it's *outvoted*: its count and bounds aren't those that most give. When a list is read, a spoiled share's position holds 0 in every number, is disputed, and so counts as wrong.
 
-Repair counts a share that's spoiled on its own as a missing part, as if you'd emptied its slot. That leaves the allowance for wrong parts to outvoted shares and to the damage that no heading shows. **So repair may succeed where reading fails.** Rewrite the shares that it lists, and then read. If counting them as missing makes too many, but the list can be read as it is, repair counts them as wrong, as reading does. That's how it mends the two disks above.
+A slot is *lost* if it's empty, or holds a share that's spoiled on its own. Repair counts such a share as a missing part, as if you'd emptied its slot. That leaves the allowance for wrong parts to outvoted shares and to the damage that no heading shows. **So repair may succeed where reading fails.** Rewrite the shares that it lists, and then read. If counting them as missing makes too many, but the list can be read as it is, repair counts them as wrong, as reading does. That's how it mends the two disks above.
 
 Reading fails with a `Damage` if too many slots are empty, or else if too many shares are spoiled. Repair only fails with one where reading does too: `:too_many_missing` if too many slots are empty or hold a share that's spoiled on its own, or else `:too_many_wrong` if too many shares are outvoted. It can also fail with an `Undecodable`, which has the `place` of the first number that can't be decoded, counting from 0, and its `damage`.
+
+### Before you overwrite a share
+- **See whether the repair `is_unchecked`,** which it is just when the lost slots are as many as the scheme's spares. So with no spares, every repair is. An unchecked repair can't notice a wrong remainder, and may give a number that you never stored. A checked one is still only sure within the promise.
+- **Keep a list's old shares until all its new ones are stored.** If you overwrite them in place and stop partway, both lists can be lost, or repair can make a third out of the mixture.
 
 ## What to watch for
 - **The promise is about the number that you decode.** A part that's bad in any operand can be bad in the result, so faults in different positions add up.

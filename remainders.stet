@@ -48,7 +48,7 @@ pub type Damage = encoded.Damage
 // What a disk holds for one position of a list: its share, any other bytes, or nothing.
 pub type Slot = writing.Slot
 
-// A list's fresh shares, and the positions that have to be rewritten.
+// A list's fresh shares, the positions that have to be rewritten, and what to know before you do.
 pub type Repaired = repairing.Repaired
 
 // Which number stopped a repair, and why.

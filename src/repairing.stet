@@ -61,14 +61,16 @@ pub fn repair_shares(layout: Layout, slots: [Slot]) -> Repaired
     == (has_every_slot and too_many_missing and not can_read(layout, slots))
 
   proof emptying_loses_no_list(layout, slots, emptied)
-  shares = rebuild(layout, empty_spoiled(layout, slots)) catch Damage.too_many_missing {
+  sound = empty_spoiled(layout, slots)
+  shares = rebuild(layout, sound) catch Damage.too_many_missing {
     // A list that's within the promise as it's read has to be repaired too (rule 10 in NOTES.md).
     // There the spoiled shares count as wrong.
     rebuild(layout, slots) catch Damage(_) { fail Damage.too_many_missing }
   }
 
   to_rewrite = find_differing(slots, shares)
-  Repaired { shares, to_rewrite }
+  is_unchecked = sound.count(slot => slot is none) == layout.scheme.faults.spares()
+  Repaired { shares, to_rewrite, is_unchecked }
 }
 
 fn find_differing(slots: [Slot], shares: [List<u8>]) -> List<Int> {

@@ -84,7 +84,7 @@ test "a flipped bit after the last remainder harms no number, but its share is t
   share[share.size - 1] ^= 1
   slots[1] = share
   expect read_shares(scheme, slots) == numbers
-  expect repair_shares(scheme, slots) == restored(written, [1])
+  expect repair_shares(scheme, slots) == unchecked(restored(written, [1]))
 }
 
 test "a share that's spoiled on its own leaves the allowance for a wrong part" {
@@ -130,7 +130,7 @@ test "shares that are spoiled on their own are repaired where no part may be wro
   slots[0] = none
   good = share_in(slots, 4)
   slots[4] = copy good[..good.size - 1]
-  expect repair_shares(three_missing(), slots) == restored(sample_slots(), [0, 2, 4])
+  expect repair_shares(three_missing(), slots) == unchecked(restored(sample_slots(), [0, 2, 4]))
   expect read_shares(three_missing(), slots) fails Damage.too_many_wrong
 }
 
