@@ -3,8 +3,8 @@ import remainders {
   repair_shares, write_shares,
 }
 import ./samples {
-  byte_scheme, decoded, flipped_sample, sample_list, sample_slots, share_in, spoiled_samples,
-  wiped_sample,
+  byte_scheme, decoded, flipped, flipped_sample, sample_list, sample_slots, share_in,
+  spoiled_samples, wiped_sample,
 }
 
 fn restored(written: [Slot], to_rewrite: [Int]) -> Repaired {
@@ -147,14 +147,47 @@ test "a wiped share is repaired where no part may be missing" {
   expect repair_shares(scheme, wiped_at(written, index)) == restored(written, [index])
 }
 
-test "where a wiped share has to count as wrong, repair names the number with another wrong part" {
+test "where a lost slot takes the only wrong part, repair names the number that has one" {
   var slots = wiped_at(flipped_sample([(0, 1)]), 4)
   slots[1] = none
   expect repair_shares(byte_scheme(), slots) fails Undecodable { place: 1, damage: :too_many_wrong }
 }
 
-test "two wiped shares are too many missing, as two lost ones are" {
-  slots = wiped_at(wiped_at(sample_slots(), 1), 4)
+test "two slots that are wiped, empty or swapped are mended, though they can't be read" {
+  wiped = wiped_at(wiped_at(originals(), 1), 4)
+  var empty = originals(), swapped = originals()
+  (empty[1], empty[4]) = (none, none)
+  swapped.swap(1, 4)
+  expect repair_shares(byte_scheme(), each(wiped, empty, swapped)) == restored(originals(), [1, 4])
+  expect read_shares(byte_scheme(), empty) fails Damage.too_many_missing
+  expect read_shares(byte_scheme(), wiped) fails Damage.too_many_wrong
+  expect read_shares(byte_scheme(), swapped) fails Damage.too_many_wrong
+}
+
+test "an empty slot is mended where no part may be missing" {
+  scheme = Scheme(byte_scheme().range, 8, Faults { wrong: 1 })
+  var slots = originals(scheme)
+  slots[1] = none
+  expect repair_shares(scheme, slots) == restored(originals(scheme), [1])
+}
+
+test "a lost slot past the missing parts takes just one of the wrong parts" {
+  scheme = Scheme(byte_scheme().range, 8, Faults { missing: 1, wrong: 2 })
+  slots = wiped_at(wiped_at(flipped(originals(scheme), [(0, 0)]), 1), 4)
+  expect repair_shares(scheme, slots) == restored(originals(scheme), [0, 1, 4])
+}
+
+test "once lost slots have used both allowances, any other fault stops repair" {
+  var slots = wiped_at(wiped_at(originals(), 1), 4)
+  expect repair_shares(byte_scheme(), flipped(slots, [(0, 2)])) fails Undecodable {
+    place: 2,
+    damage: :too_many_wrong,
+  }
+
+  slots[2] = shares_of(byte_scheme(), [1000, 0])[2]
+  expect repair_shares(byte_scheme(), slots) fails Damage.too_many_wrong
+
+  slots[2] = none
   expect repair_shares(byte_scheme(), slots) fails Damage.too_many_missing
 }
 

@@ -52,10 +52,9 @@ pub fn spoiled_samples() -> List<List<Slot>> {
   })
 }
 
-// Returns the sample's slots with the lowest bit of a remainder flipped, for each position and
-// place.
-pub fn flipped_sample(flips: [(Int, Int)]) -> List<Slot> {
-  var slots = sample_slots()
+// Returns the slots of a list of three numbers in 8-bit parts, with the lowest bit of a remainder
+// flipped for each position and place.
+pub fn flipped(take slots: List<Slot>, flips: [(Int, Int)]) -> List<Slot> {
   for (index, place) in flips {
     var share = share_in(slots, index)
     share[share.size - 3 + place] ^= 1
@@ -64,6 +63,8 @@ pub fn flipped_sample(flips: [(Int, Int)]) -> List<Slot> {
 
   slots
 }
+
+pub fn flipped_sample(flips: [(Int, Int)]) -> List<Slot> { flipped(sample_slots(), flips) }
 
 pub fn wiped_sample() -> List<Slot> {
   sample_slots().map(slot => slot.map(share => List.filled(share.size, u8(0))))
