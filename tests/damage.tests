@@ -1,7 +1,7 @@
 // Damages shares at random, and compares reading and repair with a model that never sees a byte.
 import remainders {
-  Damage, Encoded, Faults, Range, Scheme, Slot, Undecodable, read_share, read_shares, repair_shares,
-  write_shares,
+  Damage, Encoded, Faults, Range, Refusal, Scheme, Slot, Undecodable, read_share, read_shares,
+  repair_shares, write_shares,
 }
 import ./samples { decoded, share_in }
 
@@ -151,16 +151,11 @@ test "reading and repair agree with the model, whatever the damage" (
     == positions(slots.size).filter(index => slots[index] != written[index])
 }
 
-// Repair counts a share that's spoiled on its own as missing, unless that makes too many and the
-// list can be read as it is.
-fn as_repair_counts(model: [Held], faults: Faults) -> List<Held> {
-  emptied = model.map(held => if held is :spoiled { Held.empty } else { held })
-  if emptied.count(held => held is :empty) <= faults.missing { return emptied }
-  _ = model_vote(model, faults) catch _ { return emptied }
-  model
+fn lost_positions(model: [Held]) -> List<Int> {
+  positions(model.size).filter(index => model[index] is not :share(_))
 }
 
-test "repair agrees with the model when spoiled shares count as missing" (
+test "repair agrees with the model, in which lost slots use up missing parts and then wrong ones" (
   width: Width,
   missing: FaultCount,
   wrong: FaultCount,
@@ -169,9 +164,19 @@ test "repair agrees with the model when spoiled shares count as missing" (
 ) {
   scheme = Scheme(Range(-50_000, 50_000), width, Faults { missing, wrong })
   (slots, found) = harmed(scheme, values, harms)
-  model = as_repair_counts(found, scheme.faults)
-  (winner, spoiled) = model_vote(model, scheme.faults) catch damage {
-    expect repair_shares(scheme, slots) fails Damage(problem) and problem == damage
+  lost = lost_positions(found)
+  if lost.size > missing + wrong {
+    expect repair_shares(scheme, slots) fails Damage.too_many_missing
+    return
+  }
+
+  still_allowed = min(wrong, missing + wrong - lost.size)
+  model = found.map(held => if held is :spoiled { Held.empty } else { held })
+  (winner, outvoted) = model_vote(model, Faults {
+    missing: lost.size,
+    wrong: still_allowed,
+  }) catch _ {
+    expect repair_shares(scheme, slots) fails Damage.too_many_wrong
     return
   }
 
@@ -180,11 +185,19 @@ test "repair agrees with the model when spoiled shares count as missing" (
   if not agrees(:share(winner), contents(original, 0, scheme)) { return }
   for place, number in original {
     bad = positions(model.size).filter(index => {
-      spoiled.has(index)
+      outvoted.has(index)
         or (model[index] is :share(own) and number.remainders[index] != own.remainders[place])
     })
 
-    if bad.size > wrong { return }
+    if bad.size <= still_allowed { continue }
+
+    // With enough spares left, it can't be taken for another number.
+    if lost.size + bad.size + still_allowed <= missing + 2 * wrong {
+      expect repair_shares(scheme, slots) fails Undecodable(problem)
+        and problem == Undecodable { place, damage: :too_many_wrong }
+    }
+
+    return
   }
 
   written = write_shares(scheme, original)
@@ -194,7 +207,21 @@ test "repair agrees with the model when spoiled shares count as missing" (
     == positions(slots.size).filter(index => slots[index] != written[index])
 }
 
-test "repair gives what it would if the shares that a worker is refused were emptied by hand" (
+type Outcome = repaired(List<List<u8>>, List<Int>, Bool) | damaged(Damage) | stopped(Undecodable)
+
+fn outcome(scheme: Scheme, slots: [Slot]) -> Outcome {
+  repaired = repair_shares(scheme, slots) catch problem {
+    match problem {
+      Damage(damage) => return :damaged(damage)
+      Undecodable(number) => return :stopped(number)
+      Refusal(refusal) => fail refusal
+    }
+  }
+
+  :repaired(repaired.shares, repaired.to_rewrite, repaired.is_unchecked)
+}
+
+test "emptying slots whose shares a worker is refused never changes how repair ends" (
   width: Width,
   missing: FaultCount,
   wrong: FaultCount,
@@ -203,18 +230,15 @@ test "repair gives what it would if the shares that a worker is refused were emp
 ) {
   scheme = Scheme(Range(-50_000, 50_000), width, Faults { missing, wrong })
   (slots, _) = harmed(scheme, values, harms)
+  expected = outcome(scheme, slots)
   var by_hand = copy slots
   for index, slot in slots {
     share = slot else continue
-    _ = read_share(scheme, index, share) catch _ { by_hand[index] = none }
+    _ = read_share(scheme, index, share) catch _ {
+      by_hand[index] = none
+      expect outcome(scheme, by_hand) == expected
+    }
   }
-
-  expected = repair_shares(scheme, by_hand) catch _ { return }
-  expect repair_shares(scheme, slots) == expected
-}
-
-fn lost_positions(model: [Held]) -> List<Int> {
-  positions(model.size).filter(index => model[index] is not :share(_))
 }
 
 test "a repair is unchecked just when the lost slots are as many as the spares" (
