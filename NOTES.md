@@ -1,8 +1,7 @@
 # Notes
 
 ## Open questions
-1. Should repair still mend a list whose empty slots and shares that are spoiled on their own are more than may be missing? Counting them all as missing would refuse one lost disk and one wiped under 1 missing and 1 wrong, or one wiped under none missing and 1 wrong. Rule 10 promises both. So there, and only where reading succeeds, repair counts the spoiled shares as wrong, as reading does.
-2. Should repair divide such shares between the two allowances? It doesn't, since neither the ticket nor rule 10 asks for it. So under 1 missing and 1 wrong, two wiped disks are too many missing, as two lost ones are. Yet emptying just one of their slots lets repair mend both.
+None.
 
 ## Rules that always hold
 1. With no more missing or wrong parts than I was promised, I get my exact integer back.
@@ -14,13 +13,13 @@
 7. Every remainder of a gathered number is one that I gave for that position. So if all that I gave fit the width, all that I get back do.
 8. Within the promise, storing a gathered number's remainders and reading them back still gives my exact integer.
 9. While each number's faults are within the promise, reading shares gives me every exact integer back, with just its faults named, whatever the bad bytes are.
-10. Within that promise, where a spoiled share is a wrong part, repair gives byte for byte the shares that the undamaged list is written as.
+10. Within that promise, where a spoiled share is a wrong part, repair gives byte for byte the shares that the undamaged list is written as. So it does within its own wider promise: lost slots use the allowance for missing parts and then the one for wrong parts, and no number has more wrong parts than that leaves, outvoted shares included. A slot is lost if it's empty, or holds a share that's spoiled on its own.
 11. No bytes make reading or repair crash, hang, or take memory out of proportion to their size.
 12. The heading's check catches any one changed byte. After the heading, a flipped bit harms one part of one number at most.
 13. The same list always gives the same bytes.
-14. Whenever repair would succeed if I emptied the slots of the shares that are spoiled on their own, it succeeds without that, and gives the same shares and the same positions to rewrite.
+14. Emptying a lost slot never changes repair's shares, its positions to rewrite, or its failure.
 15. Repair lists just the positions whose slots don't hold their fresh share.
-16. A repair is unchecked just when the lost slots are as many as the scheme's spares. A slot is lost if it's empty, or holds a share that's spoiled on its own. One wrong remainder never gets into a checked repair's shares.
+16. A repair is unchecked just when the lost slots are as many as the scheme's spares. One wrong remainder never gets into a checked repair's shares.
 
 ## Other rules
 - The choice of moduli never changes, since stored parts depend on it. They're taken from the largest that fits downward, and from prime powers alone if that runs out. They're listed in rising order.
@@ -38,4 +37,3 @@
 - Writing doesn't decode, so it takes numbers with more missing or wrong parts than promised.
 - Writing refuses another scheme before anything else that's wrong with the list. If several positions are missing from only some numbers, it names the lowest.
 - A worker's position that the scheme doesn't have is refused as no such part, whatever the bytes or parts.
-- If repair has to count spoiled shares as wrong (question 1), and then can't decode a number, it gives that number's place, and not too many missing.

@@ -68,9 +68,13 @@ expect slots == written
 
 A share is *spoiled* if its heading is damaged or makes no sense, if its size isn't what its heading implies, or if it's for another position, range or set of moduli. Such a share is spoiled *on its own*, and `read_share` refuses it. Among a list's shares, one is also spoiled if it's *outvoted*: its count and bounds aren't those that most give. When a list is read, a spoiled share's position holds 0 in every number, is disputed, and so counts as wrong.
 
-A slot is *lost* if it's empty, or holds a share that's spoiled on its own. Repair counts such a share as a missing part, as if you'd emptied its slot. That leaves the allowance for wrong parts to outvoted shares and to the damage that no heading shows. **So repair may succeed where reading fails.** Rewrite the shares that it lists, and then read. If counting them as missing makes too many, but the list can be read as it is, repair counts them as wrong, as reading does. That's how it mends the two disks above.
+Reading fails with a `Damage` if too many slots are empty, or else if too many shares are spoiled.
 
-Reading fails with a `Damage` if too many slots are empty, or else if too many shares are spoiled. Repair only fails with one where reading does too: `:too_many_missing` if too many slots are empty or hold a share that's spoiled on its own, or else `:too_many_wrong` if too many shares are outvoted. It can also fail with an `Undecodable`, which has the `place` of the first number that can't be decoded, counting from 0, and its `damage`.
+### Repairing
+A slot is *lost* if it's empty, or holds a share that's spoiled on its own. Lost slots use the allowance for missing parts first, and each further one uses one from the allowance for wrong parts. **So repair may succeed where reading fails,** as with two wiped disks under 1 missing and 1 wrong. Rewrite the shares that it lists, and then read.
+- If lost slots are more than both allowances together, repair fails with `:too_many_missing`.
+- Otherwise, if outvoted shares are more than the wrong parts that are still allowed, it fails with `:too_many_wrong`.
+- Otherwise each number may have that many wrong parts, outvoted shares included. If one can't be decoded, repair fails with an `Undecodable`, which has the `place` of the first, counting from 0, and its `damage`.
 
 ### Before you overwrite a share
 - **See whether the repair `is_unchecked`,** which it is just when the lost slots are as many as the scheme's spares. So with no spares, every repair is. An unchecked repair can't notice a wrong remainder, and may give a number that you never stored. A checked one is still only sure within the promise.
@@ -83,7 +87,7 @@ Reading fails with a `Damage` if too many slots are empty, or else if too many s
 - **A dispute belongs to the gathered number alone.** Decoding that number counts and names a disputed position as wrong, even if the copy that it holds is the right one. In `remainders`, `parts()` and arithmetic, that copy is an ordinary remainder, which from then on is named only if it's wrong. So decode the gathered number itself to learn of every bad copy.
 - **So does the dispute of a number that was read with a spoiled share.** Arithmetic and writing take its 0 as an ordinary remainder. Writing that list back stores the zeros under a good heading, so use `repair_shares` to mend a disk.
 - **A share's check covers only its heading.** Only decoding finds a wrong remainder, and that takes spares for wrong parts. Nor does a heading name its list, so a share of another with the same count and bounds isn't spoiled, and just has wrong parts. Past the promise, repair can decode another number, and then its shares hold that one.
-- **Decoding doesn't trade spares.** It refuses anything past either count, so `Faults { wrong: 1 }` tolerates no missing part. Nor does repair divide the shares that are spoiled on their own between the two counts. Under 1 missing and 1 wrong, two wiped disks are too many missing, though it mends both if you empty one of their slots.
+- **Decoding and reading don't trade spares.** They refuse anything past either count, so `Faults { wrong: 1 }` tolerates no missing part. Only repair lets a lost slot use the allowance for wrong parts.
 - **More wrong parts than promised can look like another number's,** and then that number comes back. Spares for missing parts make this rarer, while they're unused. A list that was wiped to zeros reads as 0. Parts aren't secret or signed.
 - **Arithmetic reduces an impossible remainder,** which is one that's negative or isn't below its modulus. So a list that's all -1 goes into a sum as the number -1: mark a missing part with `none`.
 - **Time grows with the square of the number of parts,** and faster when many are wrong. Decoding took about 2 microseconds for 64 bits with one part wrong, 14 ms for 4,096 bits with 50 wrong, and over a second with 200 wrong parts of 64 bits. Picking 3,000 moduli took 0.3 seconds, so make a scheme once. Finding that a width has too few took 2 seconds for 16 bits, and 30 for 18. Nothing caps the range or the counts of faults at a size that's quick, so limit any that come from untrusted input.

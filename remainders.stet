@@ -75,10 +75,10 @@ pub fn read_shares(scheme: Scheme, slots: [Slot]) -> List<Encoded> fails Refusal
   reading.read_shares(Layout(scheme), slots)
 }
 
-// Decodes every number, and gives a fresh share for each position, with the list's bounds. A share
-// that `read_share` would refuse counts as a missing part, so this can succeed where `read_shares`
-// fails. If that makes too many missing, and `read_shares` succeeds, those shares count as wrong.
-// It fails if too many slots are missing or outvoted, or else at the first number that can't be
+// Decodes every number, and gives a fresh share for each position, with the list's bounds. A slot
+// is lost if it's empty, or if `read_share` would refuse it. Lost slots use the allowance for
+// missing parts, and then the one for wrong parts, so this can succeed where `read_shares` fails.
+// It fails if too many slots are lost or outvoted, or else at the first number that can't be
 // decoded.
 pub fn repair_shares(scheme: Scheme, slots: [Slot]) -> Repaired
     fails Refusal | Damage | Undecodable {

@@ -52,6 +52,14 @@ fn fingerprint(scheme: Scheme) -> [u8; 32] {
   sha256.sha256(bytes)
 }
 
+// Returns the layout of the same shares, under a scheme that gives up `count` wrong parts for
+// missing ones.
+pub fn Layout.trade_wrong(self, count: Size) -> Layout {
+  proved require count <= @scheme.faults.wrong
+
+  Layout { ..self, scheme: @scheme.trade_wrong(count) }
+}
+
 pub fn Layout.heading_size(self) -> Int { bounds_offset + 2 * @bound_size + check_size }
 
 // Returns the fewest bits that hold every remainder by this modulus.

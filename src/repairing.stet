@@ -31,46 +31,42 @@ pub Undecodable is Shown {
 
 pub fn repair_shares(layout: Layout, slots: [Slot]) -> Repaired
     fails Refusal | Damage | Undecodable {
-  spec emptied = empty_spoiled(layout, slots)
-
-  // A list comes back if it's within the promise, whichever way the spoiled shares are counted.
+  // A list comes back if it's within repair's promise, which covers every list within reading's.
   claim every heading: Heading {
     every values: List<Integer> {
-      if stand_for(layout, slots, heading, values) or stand_for(layout, emptied, heading, values) {
+      if mend_to(layout, slots, heading, values) or stand_for(layout, slots, heading, values) {
         succeeds and are_shares_of(result.shares, layout, heading, values)
       }
     }
   }
 
   // No list comes back that would take more damage than promised to explain.
-  claim if succeeds {
-    explains(layout, emptied, result.shares) or explains(layout, slots, result.shares)
-  }
+  claim if succeeds { explains(layout, slots, result.shares) }
 
   claim if succeeds {
     result.shares.size == slots.size and result.to_rewrite == differing(slots, result.shares)
   }
 
-  // Until it starts to decode, it fails as reading the emptied slots would, unless the list can be
-  // read as it is.
+  // Until it starts to decode, it only fails for too many slots that are lost or outvoted.
   spec has_every_slot = slots.size == layout.scheme.moduli.size
-  spec too_many_missing = empty_slots(emptied).size > layout.scheme.faults.missing
-  claim (succeeds or fails Undecodable(_)) == (can_read(layout, slots) or can_read(layout, emptied))
+  spec most_lost = layout.scheme.faults.missing + layout.scheme.faults.wrong
+  claim (succeeds or fails Undecodable(_)) == any heading: Heading { wins(layout, slots, heading) }
   claim (fails Refusal(_)) == not has_every_slot
   claim (fails Damage.too_many_missing)
-    == (has_every_slot and too_many_missing and not can_read(layout, slots))
+    == (has_every_slot and lost_slots(layout, slots).size > most_lost)
 
-  proof emptying_loses_no_list(layout, slots, emptied)
+  faults = layout.scheme.faults
+  part_count = layout.scheme.moduli.size
+  if slots.size != part_count { fail Refusal.needs_slot_count(part_count) }
+
   sound = empty_spoiled(layout, slots)
-  shares = rebuild(layout, sound) catch Damage.too_many_missing {
-    // A list that's within the promise as it's read has to be repaired too (rule 10 in NOTES.md).
-    // There the spoiled shares count as wrong.
-    rebuild(layout, slots) catch Damage(_) { fail Damage.too_many_missing }
-  }
+  lost_count = sound.count(slot => slot is none)
+  excess = max(lost_count - faults.missing, 0)
+  if excess > faults.wrong { fail Damage.too_many_missing }
 
+  shares = rebuild(layout.trade_wrong(excess), sound)
   to_rewrite = find_differing(slots, shares)
-  is_unchecked = sound.count(slot => slot is none) == layout.scheme.faults.spares()
-  Repaired { shares, to_rewrite, is_unchecked }
+  Repaired { shares, to_rewrite, is_unchecked: lost_count == faults.spares() }
 }
 
 fn find_differing(slots: [Slot], shares: [List<u8>]) -> List<Int> {
@@ -107,11 +103,16 @@ fn rebuild(layout: Layout, slots: [Slot]) -> List<List<u8>> fails Refusal | Dama
   }
 
   claim if succeeds {
-    result.size == slots.size and explains(layout, slots, result)
+    result.size == slots.size and any heading: Heading {
+      any values: List<Integer> {
+        stand_for(layout, slots, heading, values) and are_shares_of(result, layout, heading, values)
+      }
+    }
   }
 
   spec has_every_slot = slots.size == layout.scheme.moduli.size
-  claim (succeeds or fails Undecodable(_)) == can_read(layout, slots)
+  claim (succeeds or fails Undecodable(_))
+    == any heading: Heading { is_readable(layout, slots, heading) }
   claim (fails Refusal(_)) == not has_every_slot
   claim (fails Damage.too_many_missing)
     == (has_every_slot and empty_slots(slots).size > layout.scheme.faults.missing)
@@ -207,16 +208,61 @@ pub spec fn are_emptied(emptied: [Slot], layout: Layout, slots: [Slot]) -> Bool 
   }
 }
 
-// Whether few enough slots are empty or spoiled for reading to succeed.
-pub spec fn can_read(layout: Layout, slots: [Slot]) -> Bool {
-  any heading: Heading { is_readable(layout, slots, heading) }
+// Whether the slot is empty, or holds a share that's spoiled on its own.
+pub spec fn is_lost(layout: Layout, slots: [Slot], index: Int) -> Bool {
+  not any heading: Heading { gives(layout, slots, heading, index) }
+}
+
+pub spec fn lost_slots(layout: Layout, slots: [Slot]) -> [Int] {
+  range_list(0, slots.size).filter(index => is_lost(layout, slots, index))
+}
+
+// Lost slots use the allowance for missing parts first, and then the one for wrong parts. This is
+// what's left of that, and is negative if they're more than both.
+pub spec fn wrong_still_allowed(layout: Layout, slots: [Slot]) -> Int {
+  faults = layout.scheme.faults
+  faults.wrong - max(lost_slots(layout, slots).size - faults.missing, 0)
+}
+
+pub spec fn outvoted_slots(layout: Layout, slots: [Slot], heading: Heading) -> [Int] {
+  range_list(0, slots.size).filter(
+    index => not is_lost(layout, slots, index) and is_spoiled(layout, slots, heading, index)
+  )
+}
+
+// The positions whose shares are outvoted, or are sound but don't hold the remainder of `x`.
+pub spec fn misleading_slots(
+  layout: Layout,
+  slots: [Slot],
+  heading: Heading,
+  place: Int,
+  x: Int,
+) -> [Int] {
+  range_list(0, slots.size).filter(index => {
+    not is_lost(layout, slots, index) and is_wrong(layout, slots, heading, place, x, index)
+  })
+}
+
+// Whether the slots are those of a list with this heading, with few enough lost or outvoted.
+pub spec fn wins(layout: Layout, slots: [Slot], heading: Heading) -> Bool {
+  slots.size == layout.scheme.moduli.size
+    and outvoted_slots(layout, slots, heading).size <= wrong_still_allowed(layout, slots)
+}
+
+// Whether the slots are those of a list of these values, within repair's promise.
+pub spec fn mend_to(layout: Layout, slots: [Slot], heading: Heading, values: [Integer]) -> Bool {
+  wins(layout, slots, heading) and values.size == heading.count and every place, value in values {
+    heading.bounds.holds(value.value())
+      and misleading_slots(layout, slots, heading, place, value.value()).size
+        <= wrong_still_allowed(layout, slots)
+  }
 }
 
 // Whether the shares are those of a list that could come to these slots by the promised faults.
 pub spec fn explains(layout: Layout, slots: [Slot], shares: [List<u8>]) -> Bool {
   any heading: Heading {
     any values: List<Integer> {
-      stand_for(layout, slots, heading, values) and are_shares_of(shares, layout, heading, values)
+      mend_to(layout, slots, heading, values) and are_shares_of(shares, layout, heading, values)
     }
   }
 }

@@ -72,6 +72,15 @@ fn largest_modulus(part_bits: PartBits) -> Modulus {
 // How many parts it takes to tell the range's numbers apart. The rest are spares.
 pub fn Scheme.needed_parts(self) -> Int { @moduli.size - @faults.spares() }
 
+// Gives up `count` wrong parts, and tolerates two more missing ones for each. That takes the same
+// spares, and so the same moduli.
+internal fn Scheme.trade_wrong(self, count: Size) -> Scheme {
+  proved require count <= @faults.wrong
+
+  faults = Faults { missing: @faults.missing + 2 * count, wrong: @faults.wrong - count }
+  Scheme { ..self, faults }
+}
+
 // Fails unless every number within `bounds` is in the protected range.
 internal fn Scheme.check_protects(self, bounds: Range) fails Refusal {
   if not @range.covers(bounds) { fail :could_overflow(bounds) }
