@@ -174,7 +174,7 @@ test "an empty slot is mended where no part may be missing" {
 test "a lost slot past the missing parts takes just one of the wrong parts" {
   scheme = Scheme(byte_scheme().range, 8, Faults { missing: 1, wrong: 2 })
   slots = wiped_at(wiped_at(flipped(originals(scheme), [(0, 0)]), 1), 4)
-  expect repair_shares(scheme, slots) == restored(originals(scheme), [0, 1, 4])
+  expect repair_shares(scheme, slots) == restored(originals(scheme), [1, 4, 0])
 }
 
 test "once lost slots have used both allowances, any other fault stops repair" {
@@ -211,4 +211,25 @@ test "a repair is unchecked once its only spare is lost, even if it's right" {
 
   slots[1] = none
   expect repair_shares(scheme, slots) == unchecked(restored(originals(scheme), [1]))
+}
+
+test "the listed rewriting can stop anywhere, even with a share cut short" {
+  var slots = wiped_at(flipped(originals(), [(0, 0), (2, 1)]), 5)
+  if each(true, false) { slots[5] = none }
+  repaired = repair_shares(byte_scheme(), slots)
+  for index in repaired.to_rewrite {
+    share = repaired.shares[index]
+    for size in 0..=share.size {
+      slots[index] = copy share[..size]
+      expect repair_shares(byte_scheme(), slots).shares == repaired.shares
+    }
+  }
+
+  expect repaired == restored(originals(), [5, 0, 2])
+}
+
+test "a wiped share is listed before an outvoted one" {
+  var slots = wiped_at(originals(), 4)
+  slots[2] = shares_of(byte_scheme(), [1000, 0])[2]
+  expect repair_shares(byte_scheme(), slots) == restored(originals(), [4, 2])
 }
