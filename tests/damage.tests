@@ -1,4 +1,5 @@
 // Damages shares at random, and compares reading and repair with a model that never sees a byte.
+import random
 import remainders {
   Damage, Encoded, Faults, Range, Refusal, Scheme, Slot, Undecodable, read_share, read_shares,
   repair_shares, write_shares,
@@ -45,12 +46,23 @@ fn model_vote(model: [Held], faults: Faults) -> (Contents, List<Int>) fails Dama
 
 fn positions(count: Size) -> List<Int> { List.filled_by(count, index => index) }
 
+fn lost_positions(model: [Held]) -> List<Int> {
+  positions(model.size).filter(index => model[index] is not :share(_))
+}
+
+// The positions whose slots don't hold what was written, with the lost ones first.
+fn model_order(model: [Held], slots: [Slot], written: [Slot]) -> List<Int> {
+  positions(slots.size)
+    .filter(index => slots[index] != written[index])
+    .sorted_by(index => (model[index] is :share(_), index))
+}
+
 fn encode_all(scheme: Scheme, values: [i16], high: Int) -> List<Encoded> {
   values.map(value => Encoded(scheme, value, Range(-32_768, high)))
 }
 
 // Returns the list's slots after the harms, and what the model knows of each.
-fn harmed(scheme: Scheme, values: [i16], harms: Harms) -> (List<Slot>, List<Held>) {
+fn harmed(scheme: Scheme, values: [i16], harms: [(u8, Harm)]) -> (List<Slot>, List<Held>) {
   numbers = encode_all(scheme, values, 32_767)
   written = write_shares(scheme, numbers)
   heading_size = share_in(write_shares(scheme, []), 0).size
@@ -147,12 +159,7 @@ test "reading and repair agree with the model, whatever the damage" (
   written = write_shares(scheme, original)
   repaired = repair_shares(scheme, slots)
   expect repaired.shares.map(share => some(share)) == written
-  expect repaired.to_rewrite
-    == positions(slots.size).filter(index => slots[index] != written[index])
-}
-
-fn lost_positions(model: [Held]) -> List<Int> {
-  positions(model.size).filter(index => model[index] is not :share(_))
+  expect repaired.to_rewrite == model_order(model, slots, written)
 }
 
 test "repair agrees with the model, in which lost slots use up missing parts and then wrong ones" (
@@ -203,8 +210,7 @@ test "repair agrees with the model, in which lost slots use up missing parts and
   written = write_shares(scheme, original)
   repaired = repair_shares(scheme, slots)
   expect repaired.shares.map(share => some(share)) == written
-  expect repaired.to_rewrite
-    == positions(slots.size).filter(index => slots[index] != written[index])
+  expect repaired.to_rewrite == model_order(found, slots, written)
 }
 
 type Outcome = repaired(List<List<u8>>, List<Int>, Bool) | damaged(Damage) | stopped(Undecodable)
@@ -268,4 +274,46 @@ test "however many slots are lost, one wrong remainder never gets into a checked
   repaired = repair_shares(scheme, slots) catch _ { return }
   written = write_shares(scheme, encode_all(scheme, values, 32_767))
   expect repaired.is_unchecked or repaired.shares.map(share => some(share)) == written
+}
+
+// Loses some slots, and flips a remainder in each of the others, for as long as a number is left
+// that may have another wrong part. With less damage, the order of rewriting seldom matters.
+fn most_harm(scheme: Scheme, count: Size, seed: u64) -> List<(u8, Harm)> {
+  var rng = random.new(seed), order = positions(scheme.moduli.size), harms = List<(u8, Harm)>()
+  rng.shuffle(edit order)
+  both_allowances = scheme.faults.missing + scheme.faults.wrong
+  lost_count = rng.below(both_allowances + 1)
+  still_allowed = min(scheme.faults.wrong, both_allowances - lost_count)
+  for index in order[..lost_count] {
+    harms.push((u8(index), if rng.below(2) == 0 { :lose } else { :garble([0]) }))
+  }
+
+  for nth, index in order[lost_count..].first_items(count * still_allowed) {
+    width = (scheme.moduli[index] - 1).bit_width()
+    harms.push((u8(index), :flip(u16(nth / still_allowed * width + rng.below(width)))))
+  }
+
+  harms
+}
+
+test "if a part may be missing, rewriting can stop anywhere and repair gives the same shares" (
+  width: Width,
+  more_missing: Bool,
+  wrong: FaultCount,
+  values: Values,
+  seed: u64,
+  cut: u8,
+) {
+  scheme = Scheme(Range(-50_000, 50_000), width, Faults { missing: 1 + Int(more_missing), wrong })
+  var slots = harmed(scheme, values, most_harm(scheme, values.size, seed)).0
+  repaired = repair_shares(scheme, slots)
+  for index in repaired.to_rewrite {
+    share = repaired.shares[index]
+    for size in [0, Int(cut) % share.size, share.size - 1, share.size] {
+      slots[index] = copy share[..size]
+      expect repair_shares(scheme, slots).shares == repaired.shares
+    }
+  }
+
+  expect slots == write_shares(scheme, encode_all(scheme, values, 32_767))
 }
