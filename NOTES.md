@@ -18,8 +18,9 @@ None.
 12. The heading's check catches any one changed byte. After the heading, a flipped bit harms one part of one number at most.
 13. The same list always gives the same bytes.
 14. Emptying a lost slot never changes repair's shares, its positions to rewrite, or its failure.
-15. Repair lists just the positions whose slots don't hold their fresh share.
+15. Repair lists just the positions whose slots don't hold their fresh share: the lost ones first and then the others, each group in rising order.
 16. A repair is unchecked just when the lost slots are as many as the scheme's spares. One wrong remainder never gets into a checked repair's shares.
+17. If a part may be missing, I can stop anywhere in the listed rewriting, even with the current share cut short, and repair still gives the same shares.
 
 ## Other rules
 - The choice of moduli never changes, since stored parts depend on it. They're taken from the largest that fits downward, and from prime powers alone if that runs out. They're listed in rising order.

@@ -54,7 +54,9 @@ decoded = read_shares(scheme, slots)[0].decode()
 expect decoded.value.to_int() == 1000 and decoded.missing == [1] and decoded.wrong == [4]
 
 repaired = repair_shares(scheme, slots)
-expect repaired.to_rewrite == [1, 4]
+expect repaired.to_rewrite == [1, 4] and not repaired.is_unchecked
+
+// Keep to this order, and replace each share whole.
 for index in repaired.to_rewrite { slots[index] = repaired.shares[index] }
 expect slots == written
 ```
@@ -79,6 +81,8 @@ A slot is *lost* if it's empty, or holds a share that's spoiled on its own. Lost
 ### Before you overwrite a share
 - **See whether the repair `is_unchecked`,** which it is just when the lost slots are as many as the scheme's spares. So with no spares, every repair is. An unchecked repair can't notice a wrong remainder, and may give a number that you never stored. A checked one is still only sure within the promise.
 - **Keep a list's old shares until all its new ones are stored.** If you overwrite them in place and stop partway, both lists can be lost, or repair can make a third out of the mixture.
+- **Keep to the order of `to_rewrite`,** and finish storing each share before you start the next. It has the lost positions first and then the others, each group in rising order. If a part may be missing, you can stop anywhere, even with the current share cut short, and repair still gives the same shares.
+- **Replace each share whole where you can,** as by writing a new file and renaming it over the old one. The order only guards against a share that's cut short, and only if a part may be missing.
 
 ## What to watch for
 - **The promise is about the number that you decode.** A part that's bad in any operand can be bad in the result, so faults in different positions add up.

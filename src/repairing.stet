@@ -16,7 +16,8 @@ import ./writing { Slot }
 pub data Repaired {
   // A fresh share for each position.
   shares: List<List<u8>>,
-  // In order, the positions whose slots don't hold theirs.
+  // The positions whose slots don't hold theirs: first the lost ones and then the others, each in
+  // rising order. Rewrite them in this order.
   to_rewrite: List<Int>,
   // Whether the lost slots took every spare, so that a wrong remainder would have gone unnoticed.
   is_unchecked: Bool = false,
@@ -44,7 +45,8 @@ pub fn repair_shares(layout: Layout, slots: [Slot]) -> Repaired
   claim if succeeds { explains(layout, slots, result.shares) }
 
   claim if succeeds {
-    result.shares.size == slots.size and result.to_rewrite == differing(slots, result.shares)
+    result.shares.size == slots.size
+      and result.to_rewrite == lost_slots(layout, slots) + differing(layout, slots, result.shares)
   }
 
   // Until it starts to decode, it only fails for too many slots that are lost or outvoted.
@@ -60,22 +62,23 @@ pub fn repair_shares(layout: Layout, slots: [Slot]) -> Repaired
   if slots.size != part_count { fail Refusal.needs_slot_count(part_count) }
 
   sound = empty_spoiled(layout, slots)
-  lost_count = sound.count(slot => slot is none)
-  excess = max(lost_count - faults.missing, 0)
+  lost = positions_where(sound, (_, slot) => slot is none)
+  excess = max(lost.size - faults.missing, 0)
   if excess > faults.wrong { fail Damage.too_many_missing }
 
   shares = rebuild(layout.trade_wrong(excess), sound)
-  to_rewrite = find_differing(slots, shares)
-  Repaired { shares, to_rewrite, is_unchecked: lost_count == faults.spares() }
+
+  // A share that's cut short as it's rewritten is one more lost slot. So the lost ones go first,
+  // which makes room for that.
+  to_rewrite =
+    lost + positions_where(sound, (index, slot) => slot is some(held) and held != shares[index])
+  Repaired { shares, to_rewrite, is_unchecked: lost.size == faults.spares() }
 }
 
-fn find_differing(slots: [Slot], shares: [List<u8>]) -> List<Int> {
-  proved require slots.size == shares.size
-  claim result == differing(slots, shares)
-
+fn positions_where(slots: [Slot], is_wanted: pure fn(Int, Slot) -> Bool) -> List<Int> {
   var positions = List<Int>()
-  for index, share in shares {
-    if slots[index] != share { positions.push(index) }
+  for index, slot in slots {
+    if is_wanted(index, slot) { positions.push(index) }
   }
 
   positions
@@ -283,10 +286,10 @@ pub spec fn remainders_of(values: [Integer], modulus: Modulus) -> [Int] {
   values.map(value => value.value().floor_mod(modulus))
 }
 
-// The positions whose slots are empty, or hold anything but their share.
-pub spec fn differing(slots: [Slot], shares: [List<u8>]) -> [Int] {
+// The positions whose slots aren't lost, but hold another share than theirs.
+pub spec fn differing(layout: Layout, slots: [Slot], shares: [List<u8>]) -> [Int] {
   require slots.size == shares.size
 
   range_list(0, slots.size)
-    .filter(index => not (slots[index] is some(held) and held == shares[index]))
+    .filter(index => not is_lost(layout, slots, index) and slots[index] != shares[index])
 }

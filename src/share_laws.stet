@@ -131,7 +131,7 @@ proof fn fresh_shares_are_sound(layout: Layout, slots: [Slot], shares: [List<u8>
 // A share that's spoiled on its own is never the fresh one, so its slot is listed either way.
 proof fn the_same_slots_differ(layout: Layout, slots: [Slot], emptied: [Slot], shares: [List<u8>]) {
   require are_emptied(emptied, layout, slots), shares.size == slots.size, are_sound(layout, shares)
-  claim differing(slots, shares) == differing(emptied, shares)
+  claim differing(layout, slots, shares) == differing(layout, emptied, shares)
 
   prove every index, share in shares { (slots[index] == share) == (emptied[index] == share) }
 }

@@ -55,7 +55,7 @@ fn repairs_a_long_list() -> Bool {
 
   numbers.size == count
     and repaired.shares.map(share => some(share)) == written
-    and repaired.to_rewrite == [0, 1, 2, 3, 4, 5]
+    and repaired.to_rewrite == [5, 0, 1, 2, 3, 4]
 }
 
 fn repairs_a_wiped_disk() -> Bool {
@@ -67,7 +67,7 @@ fn repairs_a_wiped_disk() -> Bool {
     limits: tasks.Limits { cpu: :total(10s), memory: 24 * megabyte },
     () => repair_shares(scheme, slots),
   )
-  repaired.shares.map(share => some(share)) == written and repaired.to_rewrite == [0, 1, 2, 3, 4, 5]
+  repaired.shares.map(share => some(share)) == written and repaired.to_rewrite == [5, 0, 1, 2, 3, 4]
 }
 
 // Every heading has the right check, and gives a count of numbers that aren't there.

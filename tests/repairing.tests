@@ -97,18 +97,18 @@ test "a share that's spoiled on its own leaves the allowance for a wrong part" {
   ]
   var slots = flipped_sample([(0, 0)])
   slots[4] = each(bad_shares)
-  expect repair_shares(byte_scheme(), slots) == restored(sample_slots(), [0, 4])
+  expect repair_shares(byte_scheme(), slots) == restored(sample_slots(), [4, 0])
 }
 
 test "beside a wiped share, each number can have its own wrong part" {
   slots = wiped_at(flipped_sample([(0, 0), (2, 1), (5, 2)]), 4)
-  expect repair_shares(byte_scheme(), slots) == restored(sample_slots(), [0, 2, 4, 5])
+  expect repair_shares(byte_scheme(), slots) == restored(sample_slots(), [4, 0, 2, 5])
 }
 
 test "a wiped share and a stale one are repaired, though they can't be read" {
   var slots = wiped_at(sample_slots(), 4)
   slots[2] = stale_share(2)
-  expect repair_shares(byte_scheme(), slots) == restored(sample_slots(), [2, 4])
+  expect repair_shares(byte_scheme(), slots) == restored(sample_slots(), [4, 2])
   expect read_shares(byte_scheme(), slots) fails Damage.too_many_wrong
 }
 
