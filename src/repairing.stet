@@ -21,6 +21,8 @@ pub data Repaired {
   to_rewrite: List<Int>,
   // Whether the lost slots took every spare, so that a wrong remainder would have gone unnoticed.
   is_unchecked: Bool = false,
+  // In rising order, the lost positions that look like shares of another scheme or version.
+  foreign: List<Int> = [],
 }
 
 // The first number of a list that couldn't be decoded, counting from 0, and why.

@@ -1,3 +1,4 @@
+import crc
 import remainders {
   Damage, Encoded, Faults, Range, Refusal, Repaired, Scheme, Slot, Undecodable, read_shares,
   repair_shares, write_shares,
@@ -232,4 +233,48 @@ test "a wiped share is listed before an outvoted one" {
   var slots = wiped_at(originals(), 4)
   slots[2] = shares_of(byte_scheme(), [1000, 0])[2]
   expect repair_shares(byte_scheme(), slots) == restored(originals(), [4, 2])
+}
+
+test "the shares of a list that's moving to a wider range are named as foreign" {
+  wider = Scheme(Range(-1_000_000, 2_000_000), 8, Faults { missing: 3 })
+  slots = shares_of(wider, [1, 2, 3])[..3] + originals(three_missing())[3..]
+  expect repair_shares(three_missing(), slots)
+    == Repaired { ..unchecked(restored(originals(three_missing()), [0, 1, 2])), foreign: [0, 1, 2] }
+}
+
+fn changed_at(take share: List<u8>, at: Int) -> List<u8> {
+  share[at] ^= 1
+  share
+}
+
+// The heading's check is at offset 58 here.
+fn as_version_2(take share: List<u8>) -> List<u8> {
+  share[3] = 2
+  share.store_be32(58, crc.crc32(0, share[..58]))
+  share
+}
+
+test "a share with another version or fingerprint is foreign, if it has 36 bytes" {
+  good = share_in(originals(), 4)
+  newer = as_version_2(good)
+  var slots = originals()
+  slots[4] = each(newer, copy newer[..36], changed_at(good, 4), changed_at(good, 35))
+  expect repair_shares(byte_scheme(), slots)
+    == Repaired { ..restored(originals(), [4]), foreign: [4] }
+}
+
+test "a share that's spoiled in any other way isn't foreign" {
+  good = share_in(originals(), 4)
+  newer = as_version_2(good)
+  bad_shares: List<List<u8>> = [
+    List.filled(good.size, u8(0)),
+    good[..20],
+    share_in(originals(), 3),
+    newer[..35],
+    changed_at(newer, 2),
+    changed_at(good, 36),
+  ]
+  var slots = originals()
+  slots[4] = each(bad_shares)
+  expect repair_shares(byte_scheme(), slots) == restored(originals(), [4])
 }
