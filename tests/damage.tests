@@ -13,10 +13,20 @@ type Harms = List<(u8, Harm)> where it.size <= 5
 type Losses = List<u8> where it.size <= 4
 
 // A stale share is one of a list that has a number more, or has wider bounds.
-type Harm = lose | garble(List<u8>) | change_heading(u8) | misplace | stale(Bool) | flip(u16)
+type Harm =
+  | lose
+  | garble(List<u8>)
+  | change_heading(u8)
+  | misplace
+  | stale(Bool)
+  | move(Move)
+  | flip(u16)
 
-// What the model knows of a slot. `spoiled` is a share that's spoiled on its own.
-type Held = empty | spoiled | share(Contents)
+// How the scheme that a list is moving to differs from its own.
+type Move = wider_range | narrower_parts | more_spares
+
+// What the model knows of a slot. `spoiled` and `foreign` are shares that are spoiled on their own.
+type Held = empty | spoiled | foreign | share(Contents)
 data Contents { bounds: Range, remainders: List<Int> }
 
 fn contents(numbers: [Encoded], index: Int, scheme: Scheme) -> Contents {
@@ -61,6 +71,15 @@ fn encode_all(scheme: Scheme, values: [i16], high: Int) -> List<Encoded> {
   values.map(value => Encoded(scheme, value, Range(-32_768, high)))
 }
 
+fn moved(scheme: Scheme, how: Move) -> Scheme {
+  width = (scheme.moduli[scheme.moduli.size - 1] - 1).bit_width()
+  match how {
+    :wider_range => Scheme(Range(-50_000, 50_001), width, scheme.faults)
+    :narrower_parts => Scheme(scheme.range, 5, scheme.faults)
+    :more_spares => Scheme(scheme.range, width, Faults { missing: scheme.faults.spares() + 1 })
+  }
+}
+
 // Returns the list's slots after the harms, and what the model knows of each.
 fn harmed(scheme: Scheme, values: [i16], harms: [(u8, Harm)]) -> (List<Slot>, List<Held>) {
   numbers = encode_all(scheme, values, 32_767)
@@ -73,8 +92,20 @@ fn harmed(scheme: Scheme, values: [i16], harms: [(u8, Harm)]) -> (List<Slot>, Li
     var share = share_in(written, index), held = Held.spoiled
     match harm {
       :lose => held = :empty
-      :garble(bytes) => share = bytes
-      :change_heading(at) => share[Int(at) % heading_size] ^= max(at, 1)
+      :garble(bytes) => {
+        share = bytes
+        if bytes.size >= 36 and bytes.starts_with("RRS") { held = :foreign }
+      }
+      :change_heading(at) => {
+        offset = Int(at) % heading_size
+        share[offset] ^= max(at, 1)
+        if 3 <= offset < 36 { held = :foreign }
+      }
+      :move(how) => {
+        other = moved(scheme, how)
+        share = share_in(write_shares(other, encode_all(other, values, 32_767)), index)
+        held = :foreign
+      }
       :misplace => share = if slots.size > 1 {
         share_in(written, (index + 1) % slots.size)
       } else {
@@ -178,7 +209,7 @@ test "repair agrees with the model, in which lost slots use up missing parts and
   }
 
   still_allowed = min(wrong, missing + wrong - lost.size)
-  model = found.map(held => if held is :spoiled { Held.empty } else { held })
+  model = found.map(held => if held is :share(_) { held } else { Held.empty })
   (winner, outvoted) = model_vote(model, Faults {
     missing: lost.size,
     wrong: still_allowed,
@@ -247,7 +278,7 @@ test "emptying slots whose shares a worker is refused never changes how repair e
   }
 }
 
-test "a repair is unchecked just when the lost slots are as many as the spares" (
+test "a repair says just when it's unchecked, and names just the foreign shares" (
   width: Width,
   missing: FaultCount,
   wrong: FaultCount,
@@ -258,6 +289,7 @@ test "a repair is unchecked just when the lost slots are as many as the spares" 
   (slots, model) = harmed(scheme, values, harms)
   repaired = repair_shares(scheme, slots) catch _ { return }
   expect repaired.is_unchecked == (lost_positions(model).size == missing + 2 * wrong)
+  expect repaired.foreign == positions(model.size).filter(index => model[index] is :foreign)
 }
 
 test "however many slots are lost, one wrong remainder never gets into a checked repair" (
