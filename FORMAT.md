@@ -39,6 +39,8 @@ A share is spoiled on its own unless all of these hold:
 
 Among a list's shares, one is also spoiled if its count or bounds aren't those that most of the unspoiled ones give.
 
+A share is *foreign* if it has at least 36 bytes and starts with `RRS`, but its version or fingerprint isn't the expected one. Its check isn't looked at, since where that lies depends on the scheme and the version.
+
 ## An example
 The range is -1,000,000 to 1,000,000, and the moduli are 241, 247, 251, 253, 255 and 256. This is share 4 of the list 1000, 0 and -7, with the bounds -10 to 5000. B is 3, and W is 8.
 ```

@@ -54,7 +54,8 @@ decoded = read_shares(scheme, slots)[0].decode()
 expect decoded.value.to_int() == 1000 and decoded.missing == [1] and decoded.wrong == [4]
 
 repaired = repair_shares(scheme, slots)
-expect repaired.to_rewrite == [1, 4] and not repaired.is_unchecked
+expect repaired.to_rewrite == [1, 4]
+expect not repaired.is_unchecked and repaired.foreign.is_empty()
 
 // Keep to this order, and replace each share whole.
 for index in repaired.to_rewrite { slots[index] = repaired.shares[index] }
@@ -65,7 +66,7 @@ expect slots == written
 |-|-|
 | `write_shares(scheme, numbers)` | Returns a slot for each position. The list gets the smallest bounds that cover every number's. A position that's missing from all the numbers leaves its slot empty, and one that's missing from only some is refused. |
 | `read_shares(scheme, slots)` | Returns the encoded numbers, each with the list's bounds. An empty slot is a missing part in every number. |
-| `repair_shares(scheme, slots)` | Decodes every number. Returns fresh `shares`, the positions `to_rewrite`, whose slots are empty or differ from those, and whether it `is_unchecked`. |
+| `repair_shares(scheme, slots)` | Decodes every number. Returns fresh `shares`, the positions `to_rewrite`, whose slots are empty or differ from those, whether it `is_unchecked`, and which positions are `foreign`. |
 | `read_share(scheme, index, share)`, `write_share(scheme, index, parts)` | Go from one share to a list of `Part`s and back, for a worker. |
 
 A share is *spoiled* if its heading is damaged or makes no sense, if its size isn't what its heading implies, or if it's for another position, range or set of moduli. Such a share is spoiled *on its own*, and `read_share` refuses it. Among a list's shares, one is also spoiled if it's *outvoted*: its count and bounds aren't those that most give. When a list is read, a spoiled share's position holds 0 in every number, is disputed, and so counts as wrong.
@@ -80,6 +81,7 @@ A slot is *lost* if it's empty, or holds a share that's spoiled on its own. Lost
 
 ### Before you overwrite a share
 - **See whether the repair `is_unchecked`,** which it is just when the lost slots are as many as the scheme's spares. So with no spares, every repair is. An unchecked repair can't notice a wrong remainder, and may give a number that you never stored. A checked one is still only sure within the promise.
+- **Look before you overwrite a `foreign` position.** Its slot has at least 36 bytes and starts with `RRS`, but its version or fingerprint isn't this scheme's, so it may be an intact share of another list. These are named in rising order. They're still lost, and still listed to rewrite. A share that's damaged in just those bytes looks foreign too.
 - **Keep a list's old shares until all its new ones are stored.** If you overwrite them in place and stop partway, both lists can be lost, or repair can make a third out of the mixture.
 - **Keep to the order of `to_rewrite`,** and finish storing each share before you start the next. It has the lost positions first and then the others, each group in rising order. If a part may be missing, you can stop anywhere, even with the current share cut short, and repair still gives the same shares.
 - **Replace each share whole where you can,** as by writing a new file and renaming it over the old one. The order only guards against a share that's cut short, and only if a part may be missing.

@@ -12,7 +12,9 @@ import ./scheme { Scheme }
 // "RRS", and the version.
 const magic: [u8; 4] = ['R', 'R', 'S', 1]
 
-// Where the count and the bounds start. Before them are the magic, fingerprint and position.
+// Where the fields start. The version is the magic's last byte, and the fingerprint follows that.
+const version_offset = 3
+const position_offset = 36
 const count_offset = 44
 const bounds_offset = 52
 
@@ -139,6 +141,14 @@ pub fn Layout.read_heading(self, index: Int, share: [u8]) -> Heading? {
   // Writing the heading again tests its magic, fingerprint, position and check all at once.
   heading = Heading { count, bounds }
   if share.starts_with(@write_heading(index, heading)) { heading } else { none }
+}
+
+// Whether the bytes start as a share does, but with another version or fingerprint. The rest is
+// ignored, check and all, since another scheme or version may lay it out differently.
+pub fn Layout.is_foreign(self, bytes: [u8]) -> Bool {
+  bytes.size >= position_offset
+    and bytes.starts_with(magic[..version_offset])
+    and (not bytes.starts_with(magic) or bytes[magic.size..position_offset] != @fingerprint[..])
 }
 
 fn Layout.read_bound(self, share: [u8], at: Int) -> Integer {

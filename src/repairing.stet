@@ -74,7 +74,8 @@ pub fn repair_shares(layout: Layout, slots: [Slot]) -> Repaired
   // which makes room for that.
   to_rewrite =
     lost + positions_where(sound, (index, slot) => slot is some(held) and held != shares[index])
-  Repaired { shares, to_rewrite, is_unchecked: lost.size == faults.spares() }
+  foreign = positions_where(slots, (_, slot) => slot is some(held) and layout.is_foreign(held))
+  Repaired { shares, to_rewrite, is_unchecked: lost.size == faults.spares(), foreign }
 }
 
 fn positions_where(slots: [Slot], is_wanted: pure fn(Int, Slot) -> Bool) -> List<Int> {

@@ -33,7 +33,8 @@ test "the example of shares in README.md" {
   expect decoded.value.to_int() == 1000 and decoded.missing == [1] and decoded.wrong == [4]
 
   repaired = repair_shares(scheme, slots)
-  expect repaired.to_rewrite == [1, 4] and not repaired.is_unchecked
+  expect repaired.to_rewrite == [1, 4]
+  expect not repaired.is_unchecked and repaired.foreign.is_empty()
 
   // Keep to this order, and replace each share whole.
   for index in repaired.to_rewrite { slots[index] = repaired.shares[index] }
