@@ -26,6 +26,7 @@ None.
 ## Other rules
 - The choice of moduli never changes, since stored parts depend on it. They're taken from the largest that fits downward, and from prime powers alone if that runs out. They're listed in rising order.
 - The moduli depend only on the range's size, the width and the number of spares. So parts can be read under another scheme that divides the same spares differently between missing and wrong ones.
+- At widths of up to 20 bits, a scheme whose parts are too narrow is refused in a few seconds at most. There's no cap on the range or the faults.
 - A modulus is an Int, so a width above 63 bits gets the moduli of 63.
 - A remainder that's negative, or isn't below its modulus, is a wrong part and not a refusal.
 - A part that's missing from either operand is missing from the result, even in a product with 0.

@@ -96,7 +96,7 @@ A slot is *lost* if it's empty, or holds a share that's spoiled on its own. Lost
 - **Decoding and reading don't trade spares.** They refuse anything past either count, so `Faults { wrong: 1 }` tolerates no missing part. Only repair lets a lost slot use the allowance for wrong parts.
 - **More wrong parts than promised can look like another number's,** and then that number comes back. Spares for missing parts make this rarer, while they're unused. A list that was wiped to zeros reads as 0. Parts aren't secret or signed.
 - **Arithmetic reduces an impossible remainder,** which is one that's negative or isn't below its modulus. So a list that's all -1 goes into a sum as the number -1: mark a missing part with `none`.
-- **Time grows with the square of the number of parts,** and faster when many are wrong. Decoding took about 2 microseconds for 64 bits with one part wrong, 14 ms for 4,096 bits with 50 wrong, and over a second with 200 wrong parts of 64 bits. Picking 3,000 moduli took 0.3 seconds, so make a scheme once. Finding that a width has too few took 2 seconds for 16 bits, and 30 for 18. Nothing caps the range or the counts of faults at a size that's quick, so limit any that come from untrusted input.
+- **Time grows with the square of the number of parts,** and faster when many are wrong. Decoding took about 2 microseconds for 64 bits with one part wrong, 14 ms for 4,096 bits with 50 wrong, and over a second with 200 wrong parts of 64 bits. Picking 3,000 moduli took 0.3 seconds, so make a scheme once. Finding that a width of up to 20 bits has too few took about a second at worst. It takes longer at greater widths, and picking nearly all that a width has is slow too: 1 second for 16 bits, and 15 for 18. Nothing caps the range or the counts of faults at a size that's quick, so limit any that come from untrusted input.
 - **Each `Part` has its own copy of the scheme and the bounds,** so the memory for `parts()` grows with the square of their number too: 150 MB for 3,000. With that many, use `remainders`.
 - **A list that's read takes far more memory than its shares,** since each number or part has its own copy of the scheme. It's in proportion to their size, by a factor that only the scheme sets: about 450 bytes a number with six parts, and 36 KB with 1,500. Repair keeps only the values, and a copy of the shares. With six parts, it took 0.2 seconds for 100,000 numbers, and 16 for ten million.
 
@@ -156,6 +156,7 @@ Each of those calls always ends, and doesn't panic, given enough memory and stac
 - That the rule for picking moduli is still the one that stored parts were made with. tests/stored.tests pins a whole list for each width from 7 to 62 bits, and reads stored parts of 16 and 32 bits.
 - Which `Refusal` the other calls fail with and what it holds, and the words of each failure.
 - That garbage is refused quickly when there are many spares for missing parts (test/limits.stet).
+- That parts of up to 20 bits are quick to be refused as too narrow (test/limits.stet and test/narrow_parts.stet).
 - That shares have the bytes that FORMAT.md gives. src/layout.tests pins its example.
 - That a share of another position, range or set of moduli is spoiled. The last two rest on SHA-256.
 - Which number an `Undecodable` names, and the `damage` that it gives.

@@ -39,7 +39,20 @@ pub fn pick(limit: Modulus, spares: Int, span: Integer) -> List<Modulus>? {
 
   // The largest numbers hold the most, but one such as 255 uses up three primes. If that leaves too
   // few, one modulus for each prime goes as far as any choice can.
-  scan(limit, spares, span, :any_number) else scan(limit, spares, span, :prime_powers)
+  if not could_run_out(limit, spares, span) {
+    return scan(limit, spares, span, :any_number) else scan(limit, spares, span, :prime_powers)
+  }
+
+  // The first scan compares every pair of its moduli, which is slow with so many. So find out
+  // beforehand whether any choice will do.
+  powers = try scan(limit, spares, span, :prime_powers)
+  scan(limit, spares, span, :any_number) else powers
+}
+
+// Whether the spares and the span take `limit` bits or more. From a limit of 7 on, the prime powers
+// hold at least that many between them (Nair, 1982). Only the speed of picking depends on this.
+fn could_run_out(limit: Modulus, spares: Int, span: Integer) -> Bool {
+  i128(spares) * limit.bit_width() + span.magnitude.bit_length() >= limit
 }
 
 pub type Candidates = any_number | prime_powers
@@ -55,22 +68,28 @@ fn scan(limit: Modulus, spares: Int, span: Integer, candidates: Candidates) -> L
   }
 
   if spares >= limit { return none }
-  var moduli = List<Modulus>(), capacity = Integer.from_int(1), candidate: Int = limit
+  var falling = List<Modulus>(), capacity = Integer.from_int(1), candidate: Int = limit
   while candidate >= 2 {
+    spec moduli = falling.reversed()
+
     invariant candidate <= limit and every modulus in moduli { candidate < modulus <= limit }
     invariant is_basis(moduli)
     invariant capacity.value() == product(moduli[..max(moduli.size - spares, 0)])
     invariant candidate >= 1 and moduli == taken(candidate + 1, limit, candidates)
     invariant not is_enough(moduli, spares, span.value())
 
-    is_wanted = candidates is :any_number or is_prime_power(candidate)
-    if is_wanted and shares_no_factor(candidate, moduli) {
-      moduli.insert(0, candidate)
-      if moduli.size > spares {
+    is_taken = match candidates {
+      :any_number => shares_no_factor(candidate, falling)
+      :prime_powers => is_highest_power(candidate, limit)
+    }
+
+    if is_taken {
+      falling.push(candidate)
+      if falling.size > spares {
         capacity = capacity.mul_int(candidate)
         if capacity.compare(span) > 0 {
           proof choice.stopping_early(candidate, limit, spares, span.value(), candidates)
-          return moduli
+          return falling.reversed()
         }
       }
     }
@@ -81,16 +100,18 @@ fn scan(limit: Modulus, spares: Int, span: Integer, candidates: Candidates) -> L
   none
 }
 
-fn shares_no_factor(candidate: Modulus, moduli: [Modulus]) -> Bool {
-  claim result == every modulus in moduli { are_coprime(candidate, modulus) }
+fn shares_no_factor(candidate: Modulus, falling: [Modulus]) -> Bool {
+  claim result == every modulus in falling { are_coprime(candidate, modulus) }
 
   // The largest were taken first, so they have the small primes, which rule out most candidates.
-  moduli.find_last_where(modulus => candidate.gcd(modulus) != 1) is none
+  falling.all(modulus => candidate.gcd(modulus) == 1)
 }
 
-// Trial division is quick enough, since this only runs after a scan has been through every number.
-fn is_prime_power(n: Modulus) -> Bool {
-  claim result == has_one_prime(n)
+// Whether `n` is the highest power of some prime that's at most `limit`. Those are the prime powers
+// that share no factor with a larger one. Trial division is quick enough, since this only runs
+// when nearly all the moduli are needed.
+fn is_highest_power(n: Modulus, limit: Modulus) -> Bool {
+  claim result == (has_one_prime(n) and n * least_prime(n) > limit)
 
   proof primes.first_factor_is_found(n, 2)
   for factor in 2..=n.isqrt() {
@@ -101,9 +122,9 @@ fn is_prime_power(n: Modulus) -> Bool {
     var rest: Int = n
     while rest > 1 and rest % factor == 0 { rest /= factor }
 
-    return rest == 1
+    return rest == 1 and n > limit / factor
   }
 
   proof primes.prime_beyond_root(n, n.isqrt())
-  true
+  n > limit / n
 }

@@ -19,8 +19,9 @@ expect picked(1 << 32, 1 << 40, 1) is none
 
 test "the prime powers up to 32" {
   n = each(2..=32)
-  expect is_prime_power(n)
+  expect is_highest_power(n, n)
     == [2, 3, 4, 5, 7, 8, 9, 11, 13, 16, 17, 19, 23, 25, 27, 29, 31, 32].has(n)
+  expect is_highest_power(n, 32) == [7, 11, 13, 17, 19, 23, 25, 27, 29, 31, 32].has(n)
 }
 
 // Tries every set of coprime moduli that goes on from `taken` with numbers up to `limit`. Returns

@@ -24,8 +24,9 @@ fn product(factors: [Int]) -> Integer {
   total
 }
 
+// The slowest should take a second, or three in the unoptimized build that a script gets.
 fn is_refused_quickly(range: Range, part_bits: PartBits, faults: Faults) -> Bool {
-  tasks.isolated(limits: tasks.Limits { cpu: :total(5s) }, () => {
+  tasks.isolated(limits: tasks.Limits { cpu: :total(15s) }, () => {
     _ = Scheme(range, part_bits, faults) catch refusal { return refusal is :parts_too_narrow }
     false
   })
