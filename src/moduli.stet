@@ -1,5 +1,6 @@
 // Picks moduli with no common factors.
 import big { Integer }
+import ./theory/capacity { no_scan_holds_more, only_highest_powers_are_taken }
 import ./theory/choice { chosen, scanned, taken }
 import ./theory/coprime { are_coprime }
 import ./theory/primes { has_one_prime, least_prime }
@@ -45,6 +46,7 @@ pub fn pick(limit: Modulus, spares: Int, span: Integer) -> List<Modulus>? {
 
   // The first scan compares every pair of its moduli, which is slow with so many. So find out
   // beforehand whether any choice will do.
+  proof no_scan_holds_more(limit, spares, span.value())
   powers = try scan(limit, spares, span, :prime_powers)
   scan(limit, spares, span, :any_number) else powers
 }
@@ -78,6 +80,7 @@ fn scan(limit: Modulus, spares: Int, span: Integer, candidates: Candidates) -> L
     invariant candidate >= 1 and moduli == taken(candidate + 1, limit, candidates)
     invariant not is_enough(moduli, spares, span.value())
 
+    proof only_highest_powers_are_taken(candidate, limit)
     is_taken = match candidates {
       :any_number => shares_no_factor(candidate, falling)
       :prime_powers => is_highest_power(candidate, limit)
@@ -85,6 +88,7 @@ fn scan(limit: Modulus, spares: Int, span: Integer, candidates: Candidates) -> L
 
     if is_taken {
       falling.push(candidate)
+      prove falling.reversed() == [candidate] + moduli
       if falling.size > spares {
         capacity = capacity.mul_int(candidate)
         if capacity.compare(span) > 0 {

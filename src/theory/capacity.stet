@@ -3,7 +3,7 @@
 // Every modulus divides the product of the highest powers of all the primes. Giving up one of those
 // powers as a spare rules out at most one of a rival list's moduli, since only one of them can have
 // its prime. The rival's others still divide what's left, and so their product does too.
-import ../moduli { Modulus, is_basis, is_enough, product }
+import ../moduli { Candidates, Modulus, is_basis, is_enough, product }
 import ./choice { taken }
 import ./coprime { are_coprime }
 import ./divisibility { divides }
@@ -21,6 +21,69 @@ pub proof fn prime_powers_are_enough(rival: [Modulus], limit: Modulus, spares: I
   }
 
   rival_holds_no_more(rival, powers, spares)
+}
+
+// If the prime powers run out, so does a scan of every number.
+pub proof fn no_scan_holds_more(limit: Modulus, spares: Int, span: Int) {
+  spec rival = taken(2, limit, :any_number)
+
+  claim if is_enough(rival, spares, span) {
+    is_enough(taken(2, limit, :prime_powers), spares, span)
+  }
+
+  a_basis_is_taken(2, limit, :any_number)
+  if is_enough(rival, spares, span) { prime_powers_are_enough(rival, limit, spares, span) }
+}
+
+proof fn a_basis_is_taken(low: Int, limit: Modulus, candidates: Candidates) {
+  claim is_basis(taken(low, limit, candidates))
+  claim every modulus in taken(low, limit, candidates) { low <= modulus <= limit }
+  decreases max(limit + 1 - low, 0)
+
+  if low <= limit { a_basis_is_taken(low + 1, limit, candidates) }
+}
+
+// A prime power is taken just when the next power of its prime is past the limit.
+pub proof fn only_highest_powers_are_taken(n: Modulus, limit: Modulus) {
+  spec larger = taken(n + 1, limit, :prime_powers)
+
+  claim if has_one_prime(n) {
+    (n * least_prime(n) > limit) == every power in larger { are_coprime(n, power) }
+  }
+
+  if has_one_prime(n) {
+    prime = least_prime(n)
+    primes.next_power(n)
+    if n * prime <= limit {
+      its_prime_is_taken(n * prime, n + 1, limit)
+      prove every power in larger { are_coprime(n, power) == not divides(prime, power) } by {
+        primes.shares_only_its_prime(n, power)
+      }
+    } else {
+      only_powers_are_taken(n + 1, limit)
+      a_basis_is_taken(n + 1, limit, :prime_powers)
+      prove every power in larger { are_coprime(n, power) } by {
+        if not are_coprime(n, power) { primes.no_power_between(n, power) }
+      }
+    }
+  }
+}
+
+proof fn its_prime_is_taken(n: Int, low: Int, limit: Modulus) {
+  require has_one_prime(n), 2 <= low <= n <= limit
+  claim any power in taken(low, limit, :prime_powers) { divides(least_prime(n), power) }
+  decreases n - low
+
+  if low < n {
+    its_prime_is_taken(n, low + 1, limit)
+  } else {
+    primes.first_factor_is_found(n, 2)
+    prove every power in taken(n + 1, limit, :prime_powers) {
+      are_coprime(n, power) or divides(least_prime(n), power)
+    } by {
+      primes.shares_only_its_prime(n, power)
+    }
+  }
 }
 
 proof fn only_powers_are_taken(low: Int, limit: Modulus) {

@@ -107,6 +107,39 @@ proof fn powers_of_one_base(smaller: Int, larger: Int, base: Int) {
   }
 }
 
+// A prime power times its prime is a power of the same prime.
+pub proof fn next_power(n: Int) {
+  spec prime = least_prime(n)
+
+  require has_one_prime(n)
+
+  claim prime >= 2 and least_prime(n * prime) == prime and has_one_prime(n * prime)
+
+  first_factor_is_found(n, 2)
+  first_factor_is_found(n * prime, 2)
+  divisibility.multiple(prime, n, n * prime)
+  least = least_prime(n * prime)
+  if least < prime {
+    prime_is_coprime(n, least)
+    coprime.divides_other_factor(least, n, prime)
+  }
+}
+
+// No power of a prime lies between one and the next.
+pub proof fn no_power_between(smaller: Int, larger: Int) {
+  require has_one_prime(smaller), has_one_prime(larger), smaller < larger
+  require not are_coprime(smaller, larger)
+  claim smaller * least_prime(smaller) <= larger
+
+  smaller_power_divides(smaller, larger)
+  shares_only_its_prime(larger, smaller)
+  first_factor_is_found(smaller, 2)
+  first_factor_is_found(larger, 2)
+  times = larger / smaller
+  divisibility.multiple(times, smaller, larger)
+  prove least_prime(smaller) <= least_prime(larger) <= times
+}
+
 // The highest power of `factor` that divides `n`.
 pub spec fn power_in(n: Int, factor: Int) -> Int {
   decreases max(n, 0)
