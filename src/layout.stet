@@ -58,6 +58,9 @@ fn fingerprint(scheme: Scheme) -> [u8; 32] {
 // missing ones.
 pub fn Layout.trade_wrong(self, count: Size) -> Layout {
   proved require count <= @scheme.faults.wrong
+  claim @has_same_shares(result)
+  claim result.scheme.faults.missing == @scheme.faults.missing + 2 * count
+  claim result.scheme.faults.wrong == @scheme.faults.wrong - count
 
   Layout { ..self, scheme: @scheme.trade_wrong(count) }
 }

@@ -63,6 +63,14 @@ pub spec fn Layout.held(self, share: [u8], index: Int, place: Int) -> Int {
   unpacked(share[min(@heading_size(), share.size)..], width_for(modulus), place)
 }
 
+// Whether the two differ in nothing but their schemes' faults.
+pub spec fn Layout.has_same_shares(self, other: Layout) -> Bool {
+  other.scheme.range == @scheme.range
+    and other.scheme.moduli == @scheme.moduli
+    and other.fingerprint == @fingerprint
+    and other.bound_size == @bound_size
+}
+
 spec fn Layout.bound_at(self, share: [u8], at: Int) -> Int {
   require 0 <= at <= share.size - @bound_size
 

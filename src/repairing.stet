@@ -51,6 +51,10 @@ pub fn repair_shares(layout: Layout, slots: [Slot]) -> Repaired
       and result.to_rewrite == lost_slots(layout, slots) + differing(layout, slots, result.shares)
   }
 
+  claim if succeeds {
+    result.is_unchecked == (lost_slots(layout, slots).size == layout.scheme.faults.spares())
+  }
+
   // Until it starts to decode, it only fails for too many slots that are lost or outvoted.
   spec has_every_slot = slots.size == layout.scheme.moduli.size
   spec most_lost = layout.scheme.faults.missing + layout.scheme.faults.wrong
@@ -59,26 +63,34 @@ pub fn repair_shares(layout: Layout, slots: [Slot]) -> Repaired
   claim (fails Damage.too_many_missing)
     == (has_every_slot and lost_slots(layout, slots).size > most_lost)
 
+  proof reading_promises_no_more(layout, slots)
   faults = layout.scheme.faults
   part_count = layout.scheme.moduli.size
   if slots.size != part_count { fail Refusal.needs_slot_count(part_count) }
 
   sound = empty_spoiled(layout, slots)
   lost = positions_where(sound, (_, slot) => slot is none)
+  proof emptying_finds_the_lost(layout, slots, sound)
+  prove lost == lost_slots(layout, slots)
   excess = max(lost.size - faults.missing, 0)
   if excess > faults.wrong { fail Damage.too_many_missing }
 
-  shares = rebuild(layout.trade_wrong(excess), sound)
+  traded = layout.trade_wrong(excess)
+  proof trading_keeps_the_count(layout, traded, slots, sound)
+  shares = rebuild(traded, sound)
 
   // A share that's cut short as it's rewritten is one more lost slot. So the lost ones go first,
   // which makes room for that.
-  to_rewrite =
-    lost + positions_where(sound, (index, slot) => slot is some(held) and held != shares[index])
+  others = positions_where(sound, (index, slot) => slot is some(held) and held != shares[index])
+  prove others == differing(layout, slots, shares)
+  to_rewrite = lost + others
   foreign = positions_where(slots, (_, slot) => slot is some(held) and layout.is_foreign(held))
   Repaired { shares, to_rewrite, is_unchecked: lost.size == faults.spares(), foreign }
 }
 
 fn positions_where(slots: [Slot], is_wanted: pure fn(Int, Slot) -> Bool) -> List<Int> {
+  claim result == range_list(0, slots.size).filter(index => is_wanted(index, slots[index]))
+
   var positions = List<Int>()
   for index, slot in slots {
     if is_wanted(index, slot) { positions.push(index) }
@@ -89,12 +101,12 @@ fn positions_where(slots: [Slot], is_wanted: pure fn(Int, Slot) -> Bool) -> List
 
 // Returns the slots, with none for each share that a worker would be refused.
 pub fn empty_spoiled(layout: Layout, slots: [Slot]) -> List<Slot> {
+  proved require slots.size == layout.scheme.moduli.size
   claim are_emptied(result, layout, slots)
 
   List.filled_by(slots.size, index => {
     share = try slots[index]
-    is_sound = index < layout.scheme.moduli.size and layout.read_heading(index, share) is not none
-    if is_sound { some(share) } else { none }
+    if layout.read_heading(index, share) is none { none } else { some(share) }
   })
 }
 
@@ -230,13 +242,26 @@ pub spec fn wrong_still_allowed(layout: Layout, slots: [Slot]) -> Int {
   faults.wrong - max(lost_slots(layout, slots).size - faults.missing, 0)
 }
 
-pub spec fn outvoted_slots(layout: Layout, slots: [Slot], heading: Heading) -> [Int] {
-  range_list(0, slots.size).filter(
-    index => not is_lost(layout, slots, index) and is_spoiled(layout, slots, heading, index)
-  )
+pub spec fn is_outvoted(layout: Layout, slots: [Slot], heading: Heading, index: Int) -> Bool {
+  not is_lost(layout, slots, index) and is_spoiled(layout, slots, heading, index)
 }
 
-// The positions whose shares are outvoted, or are sound but don't hold the remainder of `x`.
+pub spec fn outvoted_slots(layout: Layout, slots: [Slot], heading: Heading) -> [Int] {
+  range_list(0, slots.size).filter(index => is_outvoted(layout, slots, heading, index))
+}
+
+// Whether the share is outvoted, or is sound but doesn't hold the remainder of `x` at `place`.
+pub spec fn misleads(
+  layout: Layout,
+  slots: [Slot],
+  heading: Heading,
+  place: Int,
+  x: Int,
+  index: Int,
+) -> Bool {
+  not is_lost(layout, slots, index) and is_wrong(layout, slots, heading, place, x, index)
+}
+
 pub spec fn misleading_slots(
   layout: Layout,
   slots: [Slot],
@@ -244,9 +269,7 @@ pub spec fn misleading_slots(
   place: Int,
   x: Int,
 ) -> [Int] {
-  range_list(0, slots.size).filter(index => {
-    not is_lost(layout, slots, index) and is_wrong(layout, slots, heading, place, x, index)
-  })
+  range_list(0, slots.size).filter(index => misleads(layout, slots, heading, place, x, index))
 }
 
 // Whether the slots are those of a list with this heading, with few enough lost or outvoted.

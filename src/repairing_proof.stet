@@ -1,81 +1,125 @@
-// Why emptying the slots of spoiled shares loses no list. Nothing here is compiled.
+// Why repair's way of counting faults keeps its promise. Nothing here is compiled.
 part of repairing
 
-// It only takes wrong parts away, so a list stays within the promise unless too many are missing.
-proof fn emptying_loses_no_list(layout: Layout, slots: [Slot], emptied: [Slot]) {
-  spec few_are_missing = empty_slots(emptied).size <= layout.scheme.faults.missing
+proof fn emptying_finds_the_lost(layout: Layout, slots: [Slot], sound: [Slot]) {
+  require are_emptied(sound, layout, slots)
+  claim every index, slot in sound { (slot is none) == is_lost(layout, slots, index) }
+  claim empty_slots(sound) == lost_slots(layout, slots)
 
-  require are_emptied(emptied, layout, slots)
+  prove every index in 0..slots.size { is_empty(sound, index) == is_lost(layout, slots, index) }
+}
+
+// Reading the sound shares under the traded scheme counts faults just as repair promises to.
+proof fn trading_keeps_the_count(layout: Layout, traded: Layout, slots: [Slot], sound: [Slot]) {
+  require are_emptied(sound, layout, slots), layout.has_same_shares(traded)
+  require lost_slots(layout, slots).size <= traded.scheme.faults.missing
+  require traded.scheme.faults.wrong == wrong_still_allowed(layout, slots)
 
   claim every heading: Heading {
-    if few_are_missing and is_readable(layout, slots, heading) {
-      is_readable(layout, emptied, heading)
-    }
+    is_readable(traded, sound, heading) == wins(layout, slots, heading)
   } by {
-    emptying_spoils_no_more(layout, slots, emptied, heading, slots.size)
+    the_same_mislead(layout, traded, slots, sound, heading, 0, 0)
   }
 
   claim every heading: Heading {
     every values: List<Integer> {
-      if few_are_missing and stand_for(layout, slots, heading, values) {
-        stand_for(layout, emptied, heading, values)
-      }
+      stand_for(traded, sound, heading, values) == mend_to(layout, slots, heading, values)
     }
   } by {
-    emptying_keeps_the_promise(layout, slots, emptied, heading, values)
+    the_same_mislead(layout, traded, slots, sound, heading, 0, 0)
+    prove every place, value in values {
+      wrong_slots(traded, sound, heading, place, value.value())
+        == misleading_slots(layout, slots, heading, place, value.value())
+    } by {
+      the_same_mislead(layout, traded, slots, sound, heading, place, value.value())
+    }
+  }
+
+  emptying_finds_the_lost(layout, slots, sound)
+}
+
+proof fn the_same_mislead(
+  layout: Layout,
+  traded: Layout,
+  slots: [Slot],
+  sound: [Slot],
+  heading: Heading,
+  place: Int,
+  x: Int,
+) {
+  require are_emptied(sound, layout, slots), layout.has_same_shares(traded)
+  claim spoiled_slots(traded, sound, heading) == outvoted_slots(layout, slots, heading)
+  claim wrong_slots(traded, sound, heading, place, x)
+    == misleading_slots(layout, slots, heading, place, x)
+
+  prove every index in 0..slots.size {
+    is_spoiled(traded, sound, heading, index) == is_outvoted(layout, slots, heading, index)
+      and is_wrong(traded, sound, heading, place, x, index)
+        == misleads(layout, slots, heading, place, x, index)
   }
 }
 
-proof fn emptying_keeps_the_promise(
-  layout: Layout,
-  slots: [Slot],
-  emptied: [Slot],
-  heading: Heading,
-  values: [Integer],
-) {
-  require are_emptied(emptied, layout, slots), stand_for(layout, slots, heading, values)
-  require empty_slots(emptied).size <= layout.scheme.faults.missing
-  claim stand_for(layout, emptied, heading, values)
-
-  emptying_spoils_no_more(layout, slots, emptied, heading, slots.size)
-  prove every place, value in values {
-    wrong_slots(layout, emptied, heading, place, value.value()).size
-      <= wrong_slots(layout, slots, heading, place, value.value()).size
+// Reading counts each lost slot as missing or as wrong, so repair mends whatever it promises.
+proof fn reading_promises_no_more(layout: Layout, slots: [Slot]) {
+  claim every heading: Heading {
+    every values: List<Integer> {
+      if stand_for(layout, slots, heading, values) { mend_to(layout, slots, heading, values) }
+    }
   } by {
-    emptying_makes_no_more_wrong(layout, slots, emptied, heading, place, value.value(), slots.size)
+    outvoted_are_spoiled(layout, slots, heading, slots.size)
+    prove every place, value in values {
+      misleading_slots(layout, slots, heading, place, value.value()).size
+        <= wrong_still_allowed(layout, slots)
+    } by {
+      misleading_are_wrong(layout, slots, heading, place, value.value(), slots.size)
+    }
   }
 }
 
-proof fn emptying_spoils_no_more(
-  layout: Layout,
-  slots: [Slot],
-  emptied: [Slot],
-  heading: Heading,
-  end: Int,
-) {
-  require are_emptied(emptied, layout, slots), 0 <= end <= slots.size
-  claim range_list(0, end).filter(index => is_spoiled(layout, emptied, heading, index)).size
-    <= range_list(0, end).filter(index => is_spoiled(layout, slots, heading, index)).size
+proof fn outvoted_are_spoiled(layout: Layout, slots: [Slot], heading: Heading, end: Int) {
+  require 0 <= end <= slots.size
 
-  if end > 0 {
-    emptying_spoils_no_more(layout, slots, emptied, heading, end - 1)
-  }
+  spec positions = range_list(0, end)
+  spec empty = positions.filter(index => is_empty(slots, index)).size
+  spec lost = positions.filter(index => is_lost(layout, slots, index)).size
+  spec outvoted = positions.filter(index => is_outvoted(layout, slots, heading, index)).size
+  spec spoiled = positions.filter(index => is_spoiled(layout, slots, heading, index)).size
+  claim empty <= lost and lost + outvoted == empty + spoiled
+
+  if end > 0 { outvoted_are_spoiled(layout, slots, heading, end - 1) }
 }
 
-proof fn emptying_makes_no_more_wrong(
+proof fn misleading_are_wrong(
   layout: Layout,
   slots: [Slot],
-  emptied: [Slot],
   heading: Heading,
   place: Int,
   x: Int,
   end: Int,
 ) {
-  require are_emptied(emptied, layout, slots), 0 <= end <= slots.size
-  claim range_list(0, end).filter(index => is_wrong(layout, emptied, heading, place, x, index)).size
-    <= range_list(0, end).filter(index => is_wrong(layout, slots, heading, place, x, index)).size
+  require 0 <= end <= slots.size, slots.size == layout.scheme.moduli.size
+
+  spec positions = range_list(0, end)
+  spec empty = positions.filter(index => is_empty(slots, index)).size
+  spec lost = positions.filter(index => is_lost(layout, slots, index)).size
+  spec misleading =
+    positions.filter(index => misleads(layout, slots, heading, place, x, index)).size
+  spec wrong = positions.filter(index => is_wrong(layout, slots, heading, place, x, index)).size
+  claim empty <= lost and lost + misleading == empty + wrong
 
   if end > 0 {
-    emptying_makes_no_more_wrong(layout, slots, emptied, heading, place, x, end - 1)
+    misleading_are_wrong(layout, slots, heading, place, x, end - 1)
   }
+}
+
+// Too few slots are lost or outvoted to cover them all, so some share gives the winning heading.
+pub proof fn a_winner_makes_sense(layout: Layout, slots: [Slot], heading: Heading, end: Int) {
+  require 0 <= end <= slots.size
+
+  spec positions = range_list(0, end)
+  spec lost = positions.filter(index => is_lost(layout, slots, index)).size
+  spec outvoted = positions.filter(index => is_outvoted(layout, slots, heading, index)).size
+  claim layout.makes_sense(heading) or lost + outvoted == end
+
+  if end > 0 { a_winner_makes_sense(layout, slots, heading, end - 1) }
 }

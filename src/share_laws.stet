@@ -5,9 +5,7 @@ import ./encoded { Encoded }
 import ./layout { Heading, Layout, a_share_reads_back }
 import ./parts { Part }
 import ./reading { empty_slots, is_readable, read_share, read_shares, stand_for, wrong_slots }
-import ./repairing {
-  are_emptied, are_shares_of, differing, empty_spoiled, explains, remainders_of, repair_shares,
-}
+import ./repairing { mend_to, remainders_of, repair_shares }
 import ./writing { Slot, can_write, column, heading_for, is_in_all, write_share, write_shares }
 
 // While each number's faults are within the promise, it comes back with just those named.
@@ -44,7 +42,7 @@ spec fn are_undamaged(numbers: [Encoded], layout: Layout, values: [Integer]) -> 
 }
 
 // Within the promise, repair gives byte for byte the shares that the undamaged list is written as.
-// The shares that are spoiled on their own may all count as wrong, or all as missing.
+// That's either reading's promise, or repair's wider one.
 pub proof fn repair_restores_every_byte(
   layout: Layout,
   numbers: [Encoded],
@@ -54,8 +52,7 @@ pub proof fn repair_restores_every_byte(
   spec heading = heading_for(layout.scheme, numbers.map(number => number.bounds))
 
   require are_undamaged(numbers, layout, values)
-  require stand_for(layout, slots, heading, values)
-    or stand_for(layout, empty_spoiled(layout, slots), heading, values)
+  require stand_for(layout, slots, heading, values) or mend_to(layout, slots, heading, values)
 
   claim can_write(layout.scheme, numbers)
   claim if write_shares(layout, numbers) returns written {
@@ -74,66 +71,6 @@ proof fn undamaged_columns(layout: Layout, numbers: [Encoded], values: [Integer]
   claim every index, modulus in layout.scheme.moduli {
     is_in_all(numbers, index) and column(numbers, index) == remainders_of(values, modulus)
   }
-}
-
-// If repair would succeed with the slots emptied whose shares a worker is refused, it gives the
-// same without that.
-pub proof fn emptying_by_hand_is_needless(layout: Layout, slots: [Slot], by_hand: [Slot]) {
-  require are_emptied(by_hand, layout, slots)
-  claim if repair_shares(layout, by_hand) returns expected {
-    repair_shares(layout, slots) returns repaired
-      and repaired.shares == expected.shares
-      and repaired.to_rewrite == expected.to_rewrite
-  }
-
-  prove empty_spoiled(layout, slots) == by_hand
-  prove empty_spoiled(layout, by_hand) == by_hand
-
-  if repair_shares(layout, by_hand) returns expected {
-    fresh_shares_are_sound(layout, by_hand, expected.shares)
-    the_same_slots_differ(layout, slots, by_hand, expected.shares)
-  }
-}
-
-spec fn are_sound(layout: Layout, shares: [List<u8>]) -> Bool {
-  every index, share in shares {
-    any heading: Heading { layout.has_heading(share, index, heading) }
-  }
-}
-
-proof fn fresh_shares_are_sound(layout: Layout, slots: [Slot], shares: [List<u8>]) {
-  require explains(layout, slots, shares)
-  claim are_sound(layout, shares)
-
-  prove every heading: Heading {
-    every values: List<Integer> {
-      if stand_for(layout, slots, heading, values)
-          and are_shares_of(shares, layout, heading, values) {
-        every index, share in shares { layout.has_heading(share, index, heading) }
-      }
-    }
-  } by {
-    reading.winner_makes_sense(layout, slots, heading)
-
-    // Each was written with the list's heading, which reads back.
-    prove every index, share in shares { layout.has_heading(share, index, heading) } by {
-      a_share_reads_back(
-        layout,
-        share,
-        index,
-        heading,
-        remainders_of(values, layout.scheme.moduli[index]),
-      )
-    }
-  }
-}
-
-// A share that's spoiled on its own is never the fresh one, so its slot is listed either way.
-proof fn the_same_slots_differ(layout: Layout, slots: [Slot], emptied: [Slot], shares: [List<u8>]) {
-  require are_emptied(emptied, layout, slots), shares.size == slots.size, are_sound(layout, shares)
-  claim differing(layout, slots, shares) == differing(layout, emptied, shares)
-
-  prove every index, share in shares { (slots[index] == share) == (emptied[index] == share) }
 }
 
 // A slot that's left as it was written has no fault of its own: it's empty only if its part was
