@@ -105,6 +105,24 @@ pub proof fn a_share_has_one_heading(
   a.bounds.high.equals_by_value(b.bounds.high)
 }
 
+// A share that's cut short anywhere is spoiled on its own, since its count gives its size.
+pub proof fn a_cut_share_is_spoiled(
+  layout: Layout,
+  share: [u8],
+  index: Int,
+  heading: Heading,
+  cut: [u8],
+) {
+  require layout.has_heading(share, index, heading), cut.size < share.size, cut == share[..cut.size]
+  claim every other: Heading { not layout.has_heading(cut, index, other) } by {
+    if layout.has_heading(cut, index, other) {
+      fields_are_in_place(layout, share, index, heading)
+      fields_are_in_place(layout, cut, index, other)
+      prove cut[count_offset..bounds_offset] == share[count_offset..bounds_offset]
+    }
+  }
+}
+
 pub proof fn a_share_holds_its_count(layout: Layout, share: [u8], index: Int, heading: Heading) {
   require layout.has_heading(share, index, heading)
   claim layout.makes_sense(heading) and heading.count <= 8 * share.size

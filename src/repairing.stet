@@ -69,9 +69,8 @@ pub fn repair_shares(layout: Layout, slots: [Slot]) -> Repaired
   if slots.size != part_count { fail Refusal.needs_slot_count(part_count) }
 
   sound = empty_spoiled(layout, slots)
-  lost = positions_where(sound, (_, slot) => slot is none)
+  lost = find_empty(sound)
   proof emptying_finds_the_lost(layout, slots, sound)
-  prove lost == lost_slots(layout, slots)
   excess = max(lost.size - faults.missing, 0)
   if excess > faults.wrong { fail Damage.too_many_missing }
 
@@ -81,19 +80,33 @@ pub fn repair_shares(layout: Layout, slots: [Slot]) -> Repaired
 
   // A share that's cut short as it's rewritten is one more lost slot. So the lost ones go first,
   // which makes room for that.
-  others = positions_where(sound, (index, slot) => slot is some(held) and held != shares[index])
+  others = find_differing(sound, shares)
   prove others == differing(layout, slots, shares)
   to_rewrite = lost + others
-  foreign = positions_where(slots, (_, slot) => slot is some(held) and layout.is_foreign(held))
+  foreign = lost.filter(index => slots[index] is some(held) and layout.is_foreign(held))
   Repaired { shares, to_rewrite, is_unchecked: lost.size == faults.spares(), foreign }
 }
 
-fn positions_where(slots: [Slot], is_wanted: pure fn(Int, Slot) -> Bool) -> List<Int> {
-  claim result == range_list(0, slots.size).filter(index => is_wanted(index, slots[index]))
+fn find_empty(slots: [Slot]) -> List<Int> {
+  claim result == empty_slots(slots)
 
   var positions = List<Int>()
   for index, slot in slots {
-    if is_wanted(index, slot) { positions.push(index) }
+    if slot is none { positions.push(index) }
+  }
+
+  positions
+}
+
+// Returns the positions whose slots hold something other than their share.
+fn find_differing(slots: [Slot], shares: [List<u8>]) -> List<Int> {
+  proved require slots.size == shares.size
+  claim result == range_list(0, slots.size)
+    .filter(index => slots[index] is some(held) and held != shares[index])
+
+  var positions = List<Int>()
+  for index, share in shares {
+    if slots[index] is some(held) and held != share { positions.push(index) }
   }
 
   positions
