@@ -114,13 +114,7 @@ pub proof fn a_cut_share_is_spoiled(
   cut: [u8],
 ) {
   require layout.has_heading(share, index, heading), cut.size < share.size, cut == share[..cut.size]
-  claim every other: Heading { not layout.has_heading(cut, index, other) } by {
-    if layout.has_heading(cut, index, other) {
-      fields_are_in_place(layout, share, index, heading)
-      fields_are_in_place(layout, cut, index, other)
-      prove cut[count_offset..bounds_offset] == share[count_offset..bounds_offset]
-    }
-  }
+  claim every other: Heading { not layout.has_heading(cut, index, other) }
 }
 
 pub proof fn a_share_holds_its_count(layout: Layout, share: [u8], index: Int, heading: Heading) {

@@ -119,8 +119,6 @@ fn is_highest_power(n: Modulus, limit: Modulus) -> Bool {
 
   proof primes.first_factor_is_found(n, 2)
   for factor in 2..=n.isqrt() {
-    invariant factor <= least_prime(n)
-
     if n % factor != 0 { continue }
     prove factor == least_prime(n)
     var rest: Int = n

@@ -5,8 +5,6 @@ proof fn emptying_finds_the_lost(layout: Layout, slots: [Slot], sound: [Slot]) {
   require are_emptied(sound, layout, slots)
   claim every index, slot in sound { (slot is none) == is_lost(layout, slots, index) }
   claim empty_slots(sound) == lost_slots(layout, slots)
-
-  prove every index in 0..slots.size { is_empty(sound, index) == is_lost(layout, slots, index) }
 }
 
 // Reading the sound shares under the traded scheme counts faults just as repair promises to.
@@ -18,7 +16,7 @@ proof fn trading_keeps_the_count(layout: Layout, traded: Layout, slots: [Slot], 
   claim every heading: Heading {
     is_readable(traded, sound, heading) == wins(layout, slots, heading)
   } by {
-    the_same_mislead(layout, traded, slots, sound, heading, 0, 0)
+    the_same_are_outvoted(layout, traded, slots, sound, heading)
   }
 
   claim every heading: Heading {
@@ -26,7 +24,6 @@ proof fn trading_keeps_the_count(layout: Layout, traded: Layout, slots: [Slot], 
       stand_for(traded, sound, heading, values) == mend_to(layout, slots, heading, values)
     }
   } by {
-    the_same_mislead(layout, traded, slots, sound, heading, 0, 0)
     prove every place, value in values {
       wrong_slots(traded, sound, heading, place, value.value())
         == misleading_slots(layout, slots, heading, place, value.value())
@@ -36,6 +33,21 @@ proof fn trading_keeps_the_count(layout: Layout, traded: Layout, slots: [Slot], 
   }
 
   emptying_finds_the_lost(layout, slots, sound)
+}
+
+proof fn the_same_are_outvoted(
+  layout: Layout,
+  traded: Layout,
+  slots: [Slot],
+  sound: [Slot],
+  heading: Heading,
+) {
+  require are_emptied(sound, layout, slots), layout.has_same_shares(traded)
+  claim spoiled_slots(traded, sound, heading) == outvoted_slots(layout, slots, heading)
+
+  prove every index in 0..slots.size {
+    is_spoiled(traded, sound, heading, index) == is_outvoted(layout, slots, heading, index)
+  }
 }
 
 proof fn the_same_mislead(
@@ -48,14 +60,12 @@ proof fn the_same_mislead(
   x: Int,
 ) {
   require are_emptied(sound, layout, slots), layout.has_same_shares(traded)
-  claim spoiled_slots(traded, sound, heading) == outvoted_slots(layout, slots, heading)
   claim wrong_slots(traded, sound, heading, place, x)
     == misleading_slots(layout, slots, heading, place, x)
 
   prove every index in 0..slots.size {
-    is_spoiled(traded, sound, heading, index) == is_outvoted(layout, slots, heading, index)
-      and is_wrong(traded, sound, heading, place, x, index)
-        == misleads(layout, slots, heading, place, x, index)
+    is_wrong(traded, sound, heading, place, x, index)
+      == misleads(layout, slots, heading, place, x, index)
   }
 }
 

@@ -56,9 +56,6 @@ pub proof fn only_highest_powers_are_taken(n: Modulus, limit: Modulus) {
     primes.next_power(n)
     if n * prime <= limit {
       its_prime_is_taken(n * prime, n + 1, limit)
-      prove every power in larger { are_coprime(n, power) == not divides(prime, power) } by {
-        primes.shares_only_its_prime(n, power)
-      }
     } else {
       only_powers_are_taken(n + 1, limit)
       a_basis_is_taken(n + 1, limit, :prime_powers)
@@ -77,7 +74,6 @@ proof fn its_prime_is_taken(n: Int, low: Int, limit: Modulus) {
   if low < n {
     its_prime_is_taken(n, low + 1, limit)
   } else {
-    primes.first_factor_is_found(n, 2)
     prove every power in taken(n + 1, limit, :prime_powers) {
       are_coprime(n, power) or divides(least_prime(n), power)
     } by {

@@ -137,6 +137,8 @@ pub proof fn no_power_between(smaller: Int, larger: Int) {
   first_factor_is_found(larger, 2)
   times = larger / smaller
   divisibility.multiple(times, smaller, larger)
+
+  // Their ratio is a factor of the larger, so it's at least their prime.
   prove least_prime(smaller) <= least_prime(larger) <= times
 }
 
