@@ -38,17 +38,16 @@ pub fn pick(limit: Modulus, spares: Int, span: Integer) -> List<Modulus>? {
       and every modulus in moduli { modulus <= limit }
   }
 
-  // The largest numbers hold the most, but one such as 255 uses up three primes. If that leaves too
-  // few, one modulus for each prime goes as far as any choice can.
-  if not could_run_out(limit, spares, span) {
-    return scan(limit, spares, span, :any_number) else scan(limit, spares, span, :prime_powers)
+  // A scan of every number compares each pair of its moduli, which is slow when it needs nearly
+  // all. The prime powers are quick to scan, and if they run out, so does any other choice.
+  proof no_scan_holds_more(limit, spares, span.value())
+  if could_run_out(limit, spares, span) and scan(limit, spares, span, :prime_powers) is none {
+    return none
   }
 
-  // The first scan compares every pair of its moduli, which is slow with so many. So find out
-  // beforehand whether any choice will do.
-  proof no_scan_holds_more(limit, spares, span.value())
-  powers = try scan(limit, spares, span, :prime_powers)
-  scan(limit, spares, span, :any_number) else powers
+  // The largest numbers hold the most, but one such as 255 uses up three primes. If that leaves too
+  // few, one modulus for each prime goes as far as any choice can.
+  scan(limit, spares, span, :any_number) else scan(limit, spares, span, :prime_powers)
 }
 
 // Whether the spares and the span take `limit` bits or more. From a limit of 7 on, the prime powers
