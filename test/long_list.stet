@@ -70,6 +70,22 @@ fn repairs_a_wiped_disk() -> Bool {
   repaired.shares.map(share => some(share)) == written and repaired.to_rewrite == [5, 0, 1, 2, 3, 4]
 }
 
+// The second lost slot takes the allowance for a wrong part, so no number has another fault.
+fn repairs_two_wiped_disks() -> Bool {
+  scheme = byte_scheme()
+  written = long_list_shares(scheme)
+  var slots = copy written
+  for index in [0, 1] {
+    slots[index] = written[index].map(share => List.filled(share.size, u8(0)))
+  }
+
+  repaired = tasks.isolated(
+    limits: tasks.Limits { cpu: :total(10s), memory: 24 * megabyte },
+    () => repair_shares(scheme, slots),
+  )
+  repaired.shares.map(share => some(share)) == written and repaired.to_rewrite == [0, 1]
+}
+
 // Every heading has the right check, and gives a count of numbers that aren't there.
 fn refuses_a_forged_count(forged_count: u64) -> Bool {
   scheme = byte_scheme()
@@ -100,6 +116,11 @@ fn main() -> u8 {
 
   if not repairs_a_wiped_disk() {
     Log.line("a long list with a wiped share didn't come back")
+    return 1
+  }
+
+  if not repairs_two_wiped_disks() {
+    Log.line("a long list with two wiped shares didn't come back")
     return 1
   }
 
