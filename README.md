@@ -143,12 +143,14 @@ A number is *within the promise* if its bounds are true, and no more of its part
 
 **Repair**
 
-Repair counts the shares that are spoiled on their own either all as missing or all as wrong. Here a list is within the promise if all its numbers are, in one of those two ways.
+Here a list is within the promise if its bounds are true, its lost slots are no more than both allowances together, and no number has more wrong parts than they leave, outvoted shares included. That covers every list whose numbers are all within the promise as they're read.
 - Within the promise, repair gives byte for byte the shares that the undamaged list is written as.
-- Whenever repair would succeed if you emptied the slots of the shares that are spoiled on their own, it succeeds without that, and gives the same shares and the same positions to rewrite.
-- It lists just the positions whose slots don't hold their fresh share.
+- It lists just the positions whose slots don't hold their fresh share: the lost ones and then the others, each group in rising order.
+- If a part may be missing, you can stop anywhere in that rewriting, even with the current share cut short, and repair still gives the same shares.
+- Emptying lost slots never changes its shares, its positions to rewrite, or its failure.
+- It's unchecked just when the lost slots are as many as the spares.
 - Whatever the damage, it only gives the shares of a list that could have come to your slots within the promise. Decoding checks this on every call.
-- Given a slot for each position, it fails with a `Damage` exactly when reading would fail both with and without that emptying. It's the `Damage` that reading the emptied slots would give.
+- Given a slot for each position, it fails with `:too_many_missing` exactly when lost slots are more than both allowances. Otherwise it fails with `:too_many_wrong` exactly when every count and bounds would leave more shares outvoted than may still be wrong.
 
 Each of those calls always ends, and doesn't panic, given enough memory and stack. No proof says how long one takes. The proofs rely on the claims of Stet's standard library and of its `big` and `cursor` libraries.
 
@@ -160,6 +162,8 @@ Each of those calls always ends, and doesn't panic, given enough memory and stac
 - That shares have the bytes that FORMAT.md gives. src/layout.tests pins its example.
 - That a share of another position, range or set of moduli is spoiled. The last two rest on SHA-256.
 - Which number an `Undecodable` names, and the `damage` that it gives.
+- That one wrong remainder never gets into a checked repair's shares, where the lost slots leave no allowance for it.
+- Which positions repair names as foreign.
 - That the five calls for shares in remainders.stet hand their arguments to the proved code in src/, and return its answer. Each is one line.
 - The time and memory that reading and repair take, for 100,000 numbers and for forged counts (test/long_list.stet).
 

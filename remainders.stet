@@ -80,6 +80,9 @@ pub fn read_shares(scheme: Scheme, slots: [Slot]) -> List<Encoded> fails Refusal
 // missing parts, and then the one for wrong parts, so this can succeed where `read_shares` fails.
 // It fails if too many slots are lost or outvoted, or else at the first number that can't be
 // decoded.
+//
+// Look at `is_unchecked` and `foreign` before you overwrite a share, and keep to the order of
+// `to_rewrite`.
 pub fn repair_shares(scheme: Scheme, slots: [Slot]) -> Repaired
     fails Refusal | Damage | Undecodable {
   claim terminates
