@@ -143,7 +143,7 @@ A number is *within the promise* if its bounds are true, and no more of its part
 
 **Repair**
 
-Here a list is within the promise if its bounds are true, its lost slots are no more than both allowances together, and no number has more wrong parts than they leave, outvoted shares included. That covers every list whose numbers are all within the promise as they're read.
+Here a list is within the promise if its bounds are true, its lost slots are no more than both allowances together, and no number has more wrong parts than they leave, outvoted shares included. That covers every list whose numbers are all within the promise as they're read, with or without emptying the lost slots.
 - Within the promise, repair gives byte for byte the shares that the undamaged list is written as.
 - It lists just the positions whose slots don't hold their fresh share: the lost ones and then the others, each group in rising order.
 - If a part may be missing, you can stop anywhere in that rewriting, even with the current share cut short, and repair still gives the same shares.

@@ -86,6 +86,21 @@ proof fn reading_promises_no_more(layout: Layout, slots: [Slot]) {
   }
 }
 
+// It also mends whatever reading would promise if the lost slots were emptied.
+pub proof fn reading_the_sound_promises_no_more(
+  layout: Layout,
+  slots: [Slot],
+  sound: [Slot],
+  heading: Heading,
+  values: List<Integer>,
+) {
+  require are_emptied(sound, layout, slots), stand_for(layout, sound, heading, values)
+  claim mend_to(layout, slots, heading, values)
+
+  emptying_finds_the_lost(layout, slots, sound)
+  trading_keeps_the_count(layout, layout, slots, sound)
+}
+
 proof fn outvoted_are_spoiled(layout: Layout, slots: [Slot], heading: Heading, end: Int) {
   require 0 <= end <= slots.size
 
