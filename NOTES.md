@@ -19,7 +19,7 @@ None.
 13. The same list always gives the same bytes.
 14. Emptying a lost slot never changes repair's shares, its positions to rewrite, or its failure.
 15. Repair lists just the positions whose slots don't hold their fresh share: the lost ones first and then the others, each group in rising order.
-16. A repair is unchecked just when the lost slots are as many as the scheme's spares. One wrong remainder never gets into a checked repair's shares.
+16. A repair is unchecked just when the lost slots are as many as the scheme's spares. If my only other damage is one wrong remainder, it never gets into a checked repair's shares.
 17. If a part may be missing, I can stop anywhere in the listed rewriting, even with the current share cut short, and repair still gives the same shares.
 18. A repair names as foreign, in rising order, just the slots of at least 36 bytes that start with `RRS` and whose version or fingerprint isn't this scheme's. They're still lost, and still listed to rewrite.
 

@@ -162,7 +162,7 @@ Each of those calls always ends, and doesn't panic, given enough memory and stac
 - That shares have the bytes that FORMAT.md gives. src/layout.tests pins its example.
 - That a share of another position, range or set of moduli is spoiled. The last two rest on SHA-256.
 - Which number an `Undecodable` names, and the `damage` that it gives.
-- That one wrong remainder never gets into a checked repair's shares, where the lost slots leave no allowance for it.
+- That a lone wrong remainder never gets into a checked repair's shares, even if the lost slots leave no allowance for it.
 - Which positions repair names as foreign.
 - That the five calls for shares in remainders.stet hand their arguments to the proved code in src/, and return its answer. Each is one line.
 - The time and memory that reading and repair take, for 100,000 numbers and for forged counts (test/long_list.stet).
