@@ -82,3 +82,12 @@ test "a calculation survives a part that's lost and one that's always garbled" (
     expect if is_off { decoded.wrong == [garbled] } else { decoded.wrong.is_empty() }
   }
 }
+
+test "remainders that are all -1 can't be decoded, but go into a sum as the number -1" {
+  impossible = Encoded.from_remainders(byte_scheme(), [-1, -1, -1, -1, -1, -1], Range(-10, 5000))
+  expect impossible.decode() fails :too_many_wrong
+
+  sum = impossible.add(Encoded(byte_scheme(), 1000, Range(0, 5000)))
+  expect sum.remainders == [35, 11, 246, 240, 234, 231]
+  expect sum.decode() == Decoded { value: Integer.from_int(999), missing: [], wrong: [] }
+}

@@ -107,6 +107,18 @@ test "gathered bounds are no wider than the parts' own, so the next sum is accep
   expect gathered.add(gathered).decode().value.to_int() == 14
 }
 
+test "one part with wide bounds widens the gathered number's, so the next sum is refused" {
+  scheme = byte_scheme()
+  var parts = Encoded(scheme, 1000, Range(0, 5000)).parts()
+  parts[2] = Part(scheme, 2, parts[2].remainder, Range(0, 1_000_000))
+  gathered = Encoded.from_parts(scheme, parts)
+  expect gathered.bounds == Range(0, 1_000_000)
+  expect gathered.decode() == Decoded { value: Integer.from_int(1000), missing: [], wrong: [] }
+
+  one = Encoded(scheme, 1, Range(1, 1))
+  expect gathered.add(one) fails :could_overflow(bounds) and bounds == Range(1, 1_000_001)
+}
+
 test "parts of two numbers, or of another scheme, aren't gathered" {
   scheme = byte_scheme()
   mixed = Encoded(scheme, 1, scheme.range).parts() + Encoded(scheme, 2, scheme.range).parts()

@@ -113,3 +113,15 @@ test "narrow parts are packed, and read back exactly" {
   expect slots.all(slot => slot is some(share) and share.size <= 689)
   expect read_shares(scheme, slots) == numbers
 }
+
+test "a number that's read has its list's bounds, which can get its square refused" {
+  small = Encoded(byte_scheme(), -7, Range(-10, 10))
+  alone = read_shares(byte_scheme(), write_shares(byte_scheme(), [small]))[0]
+  for square in [small.mul(small), alone.mul(alone)] {
+    expect square.decode() == decoded(49) and square.bounds == Range(-100, 100)
+  }
+
+  large = Encoded(byte_scheme(), 1000, Range(0, 5000))
+  widened = read_shares(byte_scheme(), write_shares(byte_scheme(), [large, small]))[1]
+  expect widened.mul(widened) fails :could_overflow(bounds) and bounds == Range(-50_000, 25_000_000)
+}

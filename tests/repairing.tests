@@ -278,3 +278,54 @@ test "a share that's spoiled in any other way isn't foreign" {
   slots[4] = each(bad_shares)
   expect repair_shares(byte_scheme(), slots) == restored(originals(), [4])
 }
+
+test "with none wrong allowed, a flipped bit stops repair until the spares are divided anew" {
+  slots = flipped(originals(three_missing()), [(4, 0)])
+  expect repair_shares(three_missing(), slots) fails Undecodable {
+    place: 0,
+    damage: :too_many_wrong,
+  }
+
+  expect repair_shares(byte_scheme(), slots) == restored(originals(three_missing()), [4])
+}
+
+test "a wiped share that's read and written back is a wrong part, and no longer a lost slot" {
+  slots = write_shares(byte_scheme(), read_shares(byte_scheme(), wiped_at(originals(), 4)))
+  good = share_in(originals(), 4)
+  var expected = originals()
+  expected[4] = good[..good.size - 3] + [0, 0, 0]
+  expect slots == expected
+  expect repair_shares(byte_scheme(), slots) == restored(originals(), [4])
+  expect repair_shares(byte_scheme(), flipped(slots, [(0, 0)])) fails Undecodable {
+    place: 0,
+    damage: :too_many_wrong,
+  }
+}
+
+test "empty, wiped and foreign slots all use the same allowances" {
+  scheme = Scheme(byte_scheme().range, 8, Faults { missing: 2, wrong: 2 })
+  wider = Scheme(Range(-1_000_000, 2_000_000), 8, scheme.faults)
+  expect scheme.moduli.size == 9
+
+  var slots = wiped_at(flipped(originals(scheme), [(0, 1)]), 1)
+  slots[3] = originals(wider)[3]
+  slots[5] = none
+  expect repair_shares(scheme, slots)
+    == Repaired { ..restored(originals(scheme), [1, 3, 5, 0]), foreign: [3] }
+  expect repair_shares(scheme, flipped(slots, [(2, 1)])) fails Undecodable {
+    place: 1,
+    damage: :too_many_wrong,
+  }
+}
+
+test "a list of one 1-bit share reads back, but its repair is unchecked and it can't be lost" {
+  scheme = Scheme(Range(5, 5), 1, Faults {})
+  expect scheme.moduli == [2]
+
+  numbers = List.filled(3, Encoded(scheme, 5, scheme.range))
+  written = write_shares(scheme, numbers)
+  expect written.size == 1 and share_in(written, 0).size == 57 and share_in(written, 0)[56] == 0xe0
+  expect read_shares(scheme, written) == numbers
+  expect repair_shares(scheme, written) == unchecked(restored(written, []))
+  expect repair_shares(scheme, [none]) fails Damage.too_many_missing
+}

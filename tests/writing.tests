@@ -65,3 +65,15 @@ test "a worker's parts have to be of its position, and the scheme has to have th
   expect write_share(byte_scheme(), 6, parts[..1]) fails :no_such_part(6)
   expect write_share(byte_scheme(), -1, []) fails :no_such_part(-1)
 }
+
+test "no such part is refused before another scheme, and that before anything else" {
+  partial = with_remainders([36, none, 247, 241, 235, 232])
+  whole = Encoded(byte_scheme(), 1000, Range(0, 5000))
+  other = Encoded(Scheme(byte_scheme().range, 8, Faults { missing: 3 }), 1000, Range(0, 5000))
+  expect write_shares(byte_scheme(), [partial, whole, other]) fails :different_schemes
+  expect write_shares(byte_scheme(), [partial, whole]) fails :partly_missing(1)
+
+  stray = other.parts()[0]
+  expect write_share(byte_scheme(), 6, [stray]) fails :no_such_part(6)
+  expect write_share(byte_scheme(), 0, [whole.parts()[1], stray]) fails :different_schemes
+}
