@@ -1,5 +1,110 @@
-// Why repair's way of counting faults keeps its promise. Nothing here is compiled.
+// What repair promises, and why its way of counting faults keeps that. Nothing here is compiled.
 part of repairing
+
+// Whether `emptied` has each share that's sound on its own, and nothing in any other slot.
+pub spec fn are_emptied(emptied: [Slot], layout: Layout, slots: [Slot]) -> Bool {
+  emptied.size == slots.size and every index, slot in emptied {
+    if any heading: Heading { gives(layout, slots, heading, index) } {
+      slot == slots[index]
+    } else {
+      slot is none
+    }
+  }
+}
+
+// Whether the slot is empty, or holds a share that's spoiled on its own.
+pub spec fn is_lost(layout: Layout, slots: [Slot], index: Int) -> Bool {
+  not any heading: Heading { gives(layout, slots, heading, index) }
+}
+
+pub spec fn lost_slots(layout: Layout, slots: [Slot]) -> [Int] {
+  range_list(0, slots.size).filter(index => is_lost(layout, slots, index))
+}
+
+// Lost slots use the allowance for missing parts first, and then the one for wrong parts. This is
+// what's left of that, and is negative if they're more than both.
+pub spec fn wrong_still_allowed(layout: Layout, slots: [Slot]) -> Int {
+  faults = layout.scheme.faults
+  faults.wrong - max(lost_slots(layout, slots).size - faults.missing, 0)
+}
+
+pub spec fn is_outvoted(layout: Layout, slots: [Slot], heading: Heading, index: Int) -> Bool {
+  not is_lost(layout, slots, index) and is_spoiled(layout, slots, heading, index)
+}
+
+pub spec fn outvoted_slots(layout: Layout, slots: [Slot], heading: Heading) -> [Int] {
+  range_list(0, slots.size).filter(index => is_outvoted(layout, slots, heading, index))
+}
+
+// Whether the share is outvoted, or is sound but doesn't hold the remainder of `x` at `place`.
+pub spec fn misleads(
+  layout: Layout,
+  slots: [Slot],
+  heading: Heading,
+  place: Int,
+  x: Int,
+  index: Int,
+) -> Bool {
+  not is_lost(layout, slots, index) and is_wrong(layout, slots, heading, place, x, index)
+}
+
+pub spec fn misleading_slots(
+  layout: Layout,
+  slots: [Slot],
+  heading: Heading,
+  place: Int,
+  x: Int,
+) -> [Int] {
+  range_list(0, slots.size).filter(index => misleads(layout, slots, heading, place, x, index))
+}
+
+// Whether the slots are those of a list with this heading, with few enough lost or outvoted.
+pub spec fn wins(layout: Layout, slots: [Slot], heading: Heading) -> Bool {
+  slots.size == layout.scheme.moduli.size
+    and outvoted_slots(layout, slots, heading).size <= wrong_still_allowed(layout, slots)
+}
+
+// Whether the slots are those of a list of these values, within repair's promise.
+pub spec fn mend_to(layout: Layout, slots: [Slot], heading: Heading, values: [Integer]) -> Bool {
+  wins(layout, slots, heading) and values.size == heading.count and every place, value in values {
+    heading.bounds.holds(value.value())
+      and misleading_slots(layout, slots, heading, place, value.value()).size
+        <= wrong_still_allowed(layout, slots)
+  }
+}
+
+// Whether the shares are those of a list that could come to these slots by the promised faults.
+pub spec fn explains(layout: Layout, slots: [Slot], shares: [List<u8>]) -> Bool {
+  any heading: Heading {
+    any values: List<Integer> {
+      mend_to(layout, slots, heading, values) and are_shares_of(shares, layout, heading, values)
+    }
+  }
+}
+
+// Whether these are all the shares of an undamaged list of these values.
+pub spec fn are_shares_of(
+  shares: [List<u8>],
+  layout: Layout,
+  heading: Heading,
+  values: [Integer],
+) -> Bool {
+  shares.size == layout.scheme.moduli.size and every index, share in shares {
+    layout.is_share_of(share, index, heading, remainders_of(values, layout.scheme.moduli[index]))
+  }
+}
+
+pub spec fn remainders_of(values: [Integer], modulus: Modulus) -> [Int] {
+  values.map(value => value.value().floor_mod(modulus))
+}
+
+// The positions whose slots aren't lost, but hold another share than theirs.
+pub spec fn differing(layout: Layout, slots: [Slot], shares: [List<u8>]) -> [Int] {
+  require slots.size == shares.size
+
+  range_list(0, slots.size)
+    .filter(index => not is_lost(layout, slots, index) and slots[index] != shares[index])
+}
 
 proof fn emptying_finds_the_lost(layout: Layout, slots: [Slot], sound: [Slot]) {
   require are_emptied(sound, layout, slots)
