@@ -74,9 +74,15 @@ pub fn repair_shares(layout: Layout, slots: [Slot]) -> Repaired
   excess = max(lost.size - faults.missing, 0)
   if excess > faults.wrong { fail Damage.too_many_missing }
 
+  // The vote and decoding hold each allowance apart, so under this scheme they'd refuse the excess
+  // lost slots as too many missing. `traded` gives up a wrong part for each of those, and tolerates
+  // missing ones with its spares. The moduli and the shares stay the same, so reading the sound
+  // shares under it accepts just what repair promises.
   traded = layout.trade_wrong(excess)
   proof trading_keeps_the_count(layout, traded, slots, sound)
-  shares = rebuild(traded, sound)
+  vote = hold_vote(traded, sound)
+  proof reading.winner_makes_sense(traded, sound, vote.heading)
+  shares = write_values(traded, vote.heading, decode_all(traded, sound, vote))
 
   // A share that's cut short as it's rewritten is one more lost slot. So the lost ones go first,
   // which makes room for that.
@@ -121,36 +127,6 @@ pub fn empty_spoiled(layout: Layout, slots: [Slot]) -> List<Slot> {
     share = try slots[index]
     if layout.read_heading(index, share) is none { none } else { some(share) }
   })
-}
-
-// Returns a fresh share for each position. It counts faults as reading does.
-fn rebuild(layout: Layout, slots: [Slot]) -> List<List<u8>> fails Refusal | Damage | Undecodable {
-  claim every heading: Heading {
-    every values: List<Integer> {
-      if stand_for(layout, slots, heading, values) {
-        succeeds and are_shares_of(result, layout, heading, values)
-      }
-    }
-  }
-
-  claim if succeeds {
-    result.size == slots.size and any heading: Heading {
-      any values: List<Integer> {
-        stand_for(layout, slots, heading, values) and are_shares_of(result, layout, heading, values)
-      }
-    }
-  }
-
-  spec has_every_slot = slots.size == layout.scheme.moduli.size
-  claim (succeeds or fails Undecodable(_))
-    == any heading: Heading { is_readable(layout, slots, heading) }
-  claim (fails Refusal(_)) == not has_every_slot
-  claim (fails Damage.too_many_missing)
-    == (has_every_slot and empty_slots(slots).size > layout.scheme.faults.missing)
-
-  vote = hold_vote(layout, slots)
-  proof reading.winner_makes_sense(layout, slots, vote.heading)
-  write_values(layout, vote.heading, decode_all(layout, slots, vote))
 }
 
 // It keeps only the values, since an encoded number takes far more memory.
