@@ -19,8 +19,8 @@ pub fn read_shares(layout: Layout, slots: [Slot]) -> List<Encoded> fails Refusal
     }
   }
 
-  vote = hold_vote(layout, slots)
-  List.filled_by(vote.heading.count, place => read_number(layout, slots, vote, place))
+  verdict = hold_vote(layout, slots)
+  List.filled_by(verdict.heading.count, place => read_number(layout, slots, verdict, place))
 }
 
 pub fn read_share(layout: Layout, index: Int, share: [u8]) -> List<Part> fails Refusal {
@@ -44,17 +44,18 @@ pub fn read_share(layout: Layout, index: Int, share: [u8]) -> List<Part> fails R
   })
 }
 
-// The list's count and bounds, and the positions of the shares that don't give them.
-pub data Vote { heading: Heading, spoiled: List<Int> }
+// How a vote came out: the list's count and bounds, and the positions of the shares that don't give
+// them.
+pub data Verdict { heading: Heading, spoiled: List<Int> }
 
 // Finds the heading that most shares give. It fails if too many slots are empty or spoiled.
-pub fn hold_vote(layout: Layout, slots: [Slot]) -> Vote fails Refusal | Damage {
+pub fn hold_vote(layout: Layout, slots: [Slot]) -> Verdict fails Refusal | Damage {
   spec has_every_slot = slots.size == layout.scheme.moduli.size
 
   claim (fails Refusal(_)) == not has_every_slot
   claim (fails Damage.too_many_missing)
     == (has_every_slot and empty_slots(slots).size > layout.scheme.faults.missing)
-  claim if succeeds { is_outcome(result, layout, slots) }
+  claim if succeeds { is_verdict(result, layout, slots) }
   claim every heading: Heading {
     if is_readable(layout, slots, heading) { succeeds and result.heading == heading }
   }
@@ -97,7 +98,7 @@ pub fn hold_vote(layout: Layout, slots: [Slot]) -> Vote fails Refusal | Damage {
         winner_is_unique(layout, slots, heading, other)
       }
 
-      return Vote { heading, spoiled }
+      return Verdict { heading, spoiled }
     }
   }
 
@@ -109,22 +110,25 @@ pub fn hold_vote(layout: Layout, slots: [Slot]) -> Vote fails Refusal | Damage {
 }
 
 // Returns the number at `place`. A spoiled share's position holds 0, and is disputed.
-pub fn read_number(layout: Layout, slots: [Slot], vote: Vote, place: Size) -> Encoded {
-  proved require is_outcome(vote, layout, slots), place < vote.heading.count
-  claim is_read_from(result, layout, slots, vote.heading, place)
+pub fn read_number(layout: Layout, slots: [Slot], verdict: Verdict, place: Size) -> Encoded {
+  proved require is_verdict(verdict, layout, slots), place < verdict.heading.count
+  claim is_read_from(result, layout, slots, verdict.heading, place)
 
   prove every index in 0..slots.size {
-    vote.spoiled.has(index) == is_spoiled(layout, slots, vote.heading, index)
+    verdict.spoiled.has(index) == is_spoiled(layout, slots, verdict.heading, index)
   }
 
   remainders = List.filled_by(slots.size, index => {
     share = try slots[index]
-    if vote.spoiled.has(index) { return some(0) }
-    proof a_share_holds_its_count(layout, share, index, vote.heading)
+    if verdict.spoiled.has(index) { return some(0) }
+    proof a_share_holds_its_count(layout, share, index, verdict.heading)
     some(layout.remainder(index, share, place))
   })
 
-  proof winner_makes_sense(layout, slots, vote.heading)
-  number = Encoded.from_remainders(layout.scheme, remainders, vote.heading.bounds) catch _ { never }
-  number.with_disputes(vote.spoiled)
+  proof a_readable_heading_makes_sense(layout, slots, verdict.heading)
+  number = Encoded.from_remainders(layout.scheme, remainders, verdict.heading.bounds) catch _ {
+    never
+  }
+
+  number.with_disputes(verdict.spoiled)
 }

@@ -27,9 +27,9 @@ pub spec fn is_readable(layout: Layout, slots: [Slot], heading: Heading) -> Bool
     and spoiled_slots(layout, slots, heading).size <= layout.scheme.faults.wrong
 }
 
-pub spec fn is_outcome(vote: Vote, layout: Layout, slots: [Slot]) -> Bool {
-  is_readable(layout, slots, vote.heading)
-    and vote.spoiled == spoiled_slots(layout, slots, vote.heading)
+pub spec fn is_verdict(verdict: Verdict, layout: Layout, slots: [Slot]) -> Bool {
+  is_readable(layout, slots, verdict.heading)
+    and verdict.spoiled == spoiled_slots(layout, slots, verdict.heading)
 }
 
 // Whether `number` has the list's bounds, and what each slot holds at `place`. That's nothing for
@@ -156,7 +156,7 @@ proof fn winner_is_unique(layout: Layout, slots: [Slot], a: Heading, b: Heading)
 }
 
 // The count can't be forged: some slot really has a bit for each number.
-pub proof fn winner_makes_sense(layout: Layout, slots: [Slot], heading: Heading) {
+pub proof fn a_readable_heading_makes_sense(layout: Layout, slots: [Slot], heading: Heading) {
   require is_readable(layout, slots, heading)
   claim layout.makes_sense(heading)
   claim any slot in slots { slot is some(share) and heading.count <= 8 * share.size }

@@ -204,7 +204,7 @@ proof fn fresh_shares_read_back(
       layout.held(share, index, place) == value.value().floor_mod(layout.scheme.moduli[index])
     }
   } by {
-    repairing.a_winner_makes_sense(layout, slots, heading, slots.size)
+    repairing.no_slot_gives_a_senseless_heading(layout, slots, heading, slots.size)
     a_share_reads_back(
       layout,
       share,

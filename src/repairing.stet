@@ -7,7 +7,7 @@ import ./layout { Heading, Layout }
 import ./modular
 import ./moduli { Modulus }
 import ./reading {
-  Vote, empty_slots, gives, hold_vote, is_empty, is_outcome, is_readable, is_spoiled, is_wrong,
+  Verdict, empty_slots, gives, hold_vote, is_empty, is_verdict, is_readable, is_spoiled, is_wrong,
   read_number, spoiled_slots, stand_for, wrong_slots,
 }
 import ./refusal { Refusal }
@@ -80,9 +80,9 @@ pub fn repair_shares(layout: Layout, slots: [Slot]) -> Repaired
   // shares under it accepts just what repair promises.
   traded = layout.trade_wrong(excess)
   proof trading_keeps_the_count(layout, traded, slots, sound)
-  vote = hold_vote(traded, sound)
-  proof reading.winner_makes_sense(traded, sound, vote.heading)
-  shares = write_values(traded, vote.heading, decode_all(traded, sound, vote))
+  verdict = hold_vote(traded, sound)
+  proof reading.a_readable_heading_makes_sense(traded, sound, verdict.heading)
+  shares = write_values(traded, verdict.heading, decode_all(traded, sound, verdict))
 
   // A share that's cut short as it's rewritten is one more lost slot. So the lost ones go first,
   // which makes room for that.
@@ -130,30 +130,30 @@ pub fn empty_spoiled(layout: Layout, slots: [Slot]) -> List<Slot> {
 }
 
 // It keeps only the values, since an encoded number takes far more memory.
-fn decode_all(layout: Layout, slots: [Slot], vote: Vote) -> List<Integer> fails Undecodable {
-  proved require is_outcome(vote, layout, slots)
-  claim if succeeds { stand_for(layout, slots, vote.heading, result) }
+fn decode_all(layout: Layout, slots: [Slot], verdict: Verdict) -> List<Integer> fails Undecodable {
+  proved require is_verdict(verdict, layout, slots)
+  claim if succeeds { stand_for(layout, slots, verdict.heading, result) }
   claim every expected: List<Integer> {
-    if stand_for(layout, slots, vote.heading, expected) { succeeds and result == expected }
+    if stand_for(layout, slots, verdict.heading, expected) { succeeds and result == expected }
   }
 
   var values = List<Integer>()
-  for place in 0..vote.heading.count {
+  for place in 0..verdict.heading.count {
     invariant values.size == place
     invariant every done, value in values {
-      vote.heading.bounds.holds(value.value())
-        and wrong_slots(layout, slots, vote.heading, done, value.value()).size
+      verdict.heading.bounds.holds(value.value())
+        and wrong_slots(layout, slots, verdict.heading, done, value.value()).size
           <= layout.scheme.faults.wrong
     }
 
     // Within the promise, each value so far is the exact one.
     invariant every expected: List<Integer> {
-      if stand_for(layout, slots, vote.heading, expected) { values == expected[..place] }
+      if stand_for(layout, slots, verdict.heading, expected) { values == expected[..place] }
     }
 
-    number = read_number(layout, slots, vote, place)
+    number = read_number(layout, slots, verdict, place)
     prove every expected: List<Integer> {
-      if stand_for(layout, slots, vote.heading, expected) {
+      if stand_for(layout, slots, verdict.heading, expected) {
         number.stands_for(expected[place].value())
       }
     } by {
@@ -161,7 +161,7 @@ fn decode_all(layout: Layout, slots: [Slot], vote: Vote) -> List<Integer> fails 
         number,
         layout,
         slots,
-        vote.heading,
+        verdict.heading,
         place,
         expected[place].value(),
       )
@@ -169,7 +169,7 @@ fn decode_all(layout: Layout, slots: [Slot], vote: Vote) -> List<Integer> fails 
 
     decoded = number.decode() catch damage { fail Undecodable { place, damage } }
     prove every expected: List<Integer> {
-      if stand_for(layout, slots, vote.heading, expected) { decoded.value == expected[place] }
+      if stand_for(layout, slots, verdict.heading, expected) { decoded.value == expected[place] }
     } by {
       decoded.value.equals_by_value(expected[place])
     }
@@ -178,7 +178,7 @@ fn decode_all(layout: Layout, slots: [Slot], vote: Vote) -> List<Integer> fails 
       number,
       layout,
       slots,
-      vote.heading,
+      verdict.heading,
       place,
       decoded.value.value(),
     )

@@ -242,8 +242,14 @@ proof fn misleading_are_wrong(
   }
 }
 
-// Too few slots are lost or outvoted to cover them all, so some share gives the winning heading.
-pub proof fn a_winner_makes_sense(layout: Layout, slots: [Slot], heading: Heading, end: Int) {
+// A heading that makes no sense leaves every slot lost or outvoted, which is too many for it to
+// win.
+pub proof fn no_slot_gives_a_senseless_heading(
+  layout: Layout,
+  slots: [Slot],
+  heading: Heading,
+  end: Int,
+) {
   require 0 <= end <= slots.size
 
   spec positions = range_list(0, end)
@@ -251,5 +257,7 @@ pub proof fn a_winner_makes_sense(layout: Layout, slots: [Slot], heading: Headin
   spec outvoted = positions.filter(index => is_outvoted(layout, slots, heading, index)).size
   claim layout.makes_sense(heading) or lost + outvoted == end
 
-  if end > 0 { a_winner_makes_sense(layout, slots, heading, end - 1) }
+  if end > 0 {
+    no_slot_gives_a_senseless_heading(layout, slots, heading, end - 1)
+  }
 }

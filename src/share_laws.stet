@@ -30,7 +30,8 @@ pub proof fn reading_keeps_the_promise(
   reading.reading_counts_every_fault(numbers[place], layout, slots, heading, place, x.value())
 }
 
-// Whether the numbers are what encoding the values each within its own bounds.
+// Whether each number is of the layout's scheme, has bounds that hold its value, and has all of
+// that value's remainders.
 spec fn are_undamaged(numbers: [Encoded], layout: Layout, values: [Integer]) -> Bool {
   numbers.size == values.size and every place, number in numbers {
     number.scheme == layout.scheme
