@@ -181,12 +181,23 @@ proof fn reading_promises_no_more(layout: Layout, slots: [Slot]) {
       if stand_for(layout, slots, heading, values) { mend_to(layout, slots, heading, values) }
     }
   } by {
-    outvoted_are_spoiled(layout, slots, heading, slots.size)
+    fault_counts_agree(
+      layout,
+      slots,
+      slots.size,
+      index => is_spoiled(layout, slots, heading, index),
+    )
+    prove outvoted_slots(layout, slots, heading).size <= wrong_still_allowed(layout, slots)
     prove every place, value in values {
       misleading_slots(layout, slots, heading, place, value.value()).size
         <= wrong_still_allowed(layout, slots)
     } by {
-      misleading_are_wrong(layout, slots, heading, place, value.value(), slots.size)
+      fault_counts_agree(
+        layout,
+        slots,
+        slots.size,
+        index => is_wrong(layout, slots, heading, place, value.value(), index),
+      )
     }
   }
 }
@@ -206,40 +217,24 @@ pub proof fn reading_the_sound_promises_no_more(
   trading_keeps_the_count(layout, layout, slots, sound)
 }
 
-proof fn outvoted_are_spoiled(layout: Layout, slots: [Slot], heading: Heading, end: Int) {
+// Reading counts a share that's spoiled on its own as bad, and repair counts it as lost. So with
+// the empty slots, both find the same number of faults among the first `end`.
+proof fn fault_counts_agree(layout: Layout, slots: [Slot], end: Int, is_bad: fn(Int) -> Bool) {
   require 0 <= end <= slots.size
-
-  spec positions = range_list(0, end)
-  spec empty = positions.filter(index => is_empty(slots, index)).size
-  spec lost = positions.filter(index => is_lost(layout, slots, index)).size
-  spec outvoted = positions.filter(index => is_outvoted(layout, slots, heading, index)).size
-  spec spoiled = positions.filter(index => is_spoiled(layout, slots, heading, index)).size
-  claim empty <= lost and lost + outvoted == empty + spoiled
-
-  if end > 0 { outvoted_are_spoiled(layout, slots, heading, end - 1) }
-}
-
-proof fn misleading_are_wrong(
-  layout: Layout,
-  slots: [Slot],
-  heading: Heading,
-  place: Int,
-  x: Int,
-  end: Int,
-) {
-  require 0 <= end <= slots.size, slots.size == layout.scheme.moduli.size
-
-  spec positions = range_list(0, end)
-  spec empty = positions.filter(index => is_empty(slots, index)).size
-  spec lost = positions.filter(index => is_lost(layout, slots, index)).size
-  spec misleading =
-    positions.filter(index => misleads(layout, slots, heading, place, x, index)).size
-  spec wrong = positions.filter(index => is_wrong(layout, slots, heading, place, x, index)).size
-  claim empty <= lost and lost + misleading == empty + wrong
-
-  if end > 0 {
-    misleading_are_wrong(layout, slots, heading, place, x, end - 1)
+  require every index in 0..end {
+    if is_lost(layout, slots, index) { is_bad(index) != is_empty(slots, index) }
   }
+
+  spec positions = range_list(0, end)
+  spec empty = positions.filter(index => is_empty(slots, index)).size
+  spec bad = positions.filter(is_bad).size
+  spec lost = positions.filter(index => is_lost(layout, slots, index)).size
+  spec other_bad =
+    positions.filter(index => not is_lost(layout, slots, index) and is_bad(index)).size
+  claim empty <= lost
+  claim lost + other_bad == empty + bad
+
+  if end > 0 { fault_counts_agree(layout, slots, end - 1, is_bad) }
 }
 
 // A heading that makes no sense leaves every slot lost or outvoted, which is too many for it to
