@@ -118,7 +118,7 @@ proof fn empty_slots_are_counted(slots: [Slot], end: Int) {
 }
 
 // There are too few faults to cover every slot, even counting those of two headings.
-proof fn winners_share_a_slot(layout: Layout, slots: [Slot], a: Heading, b: Heading) {
+pub proof fn winners_share_a_slot(layout: Layout, slots: [Slot], a: Heading, b: Heading) {
   require is_readable(layout, slots, a), is_readable(layout, slots, b)
   claim any index in 0..slots.size {
     gives(layout, slots, a, index) and gives(layout, slots, b, index)
@@ -155,11 +155,9 @@ proof fn winner_is_unique(layout: Layout, slots: [Slot], a: Heading, b: Heading)
   }
 }
 
-// The count can't be forged: some slot really has a bit for each number.
 pub proof fn a_readable_heading_makes_sense(layout: Layout, slots: [Slot], heading: Heading) {
   require is_readable(layout, slots, heading)
   claim layout.makes_sense(heading)
-  claim any slot in slots { slot is some(share) and heading.count <= 8 * share.size }
 
   winners_share_a_slot(layout, slots, heading, heading)
 }

@@ -1,13 +1,69 @@
-// The rules that make a repair safe to follow. Nothing here is compiled.
+// The laws of repair that users rely on, beside the claims on `repair_shares`. Nothing here is
+// compiled.
+part repair_laws_proof
+
 import big { Integer }
-import ./encoded { Damage }
+import ./encoded { Damage, Encoded }
 import ./layout { Heading, Layout, a_cut_share_is_spoiled, a_share_reads_back }
+import ./reading { stand_for }
 import ./refusal { Refusal }
 import ./repairing {
-  Repaired, Undecodable, are_shares_of, differing, empty_spoiled, is_lost, is_outvoted, lost_slots,
-  mend_to, misleading_slots, misleads, remainders_of, repair_shares,
+  Repaired, Undecodable, are_emptied, are_shares_of, differing, empty_spoiled, is_lost, is_outvoted,
+  lost_slots, mend_to, misleading_slots, misleads, remainders_of, repair_shares,
 }
-import ./writing { Slot }
+import ./writing { Slot, can_write, column, heading_for, is_in_all, write_shares }
+
+// Within the promise, repair gives byte for byte the shares that the undamaged list is written as.
+// That's either reading's promise, or repair's wider one.
+pub proof fn repair_restores_every_byte(
+  layout: Layout,
+  numbers: [Encoded],
+  values: List<Integer>,
+  slots: [Slot],
+) {
+  spec heading = heading_for(layout.scheme, numbers.map(number => number.bounds))
+
+  require are_undamaged(numbers, layout, values)
+  require stand_for(layout, slots, heading, values) or mend_to(layout, slots, heading, values)
+
+  claim can_write(layout.scheme, numbers)
+  claim if write_shares(layout, numbers) returns written {
+    if repair_shares(layout, slots) returns repaired {
+      repaired.shares.size == written.size and every index, share in repaired.shares {
+        written[index] is some(original) and original == share
+      }
+    }
+  }
+
+  undamaged_columns(layout, numbers, values)
+}
+
+// Whether each number is of the layout's scheme, has bounds that hold its value, and has all of
+// that value's remainders.
+spec fn are_undamaged(numbers: [Encoded], layout: Layout, values: [Integer]) -> Bool {
+  numbers.size == values.size and every place, number in numbers {
+    number.scheme == layout.scheme
+      and number.bounds.holds(values[place].value())
+      and every index in 0..layout.scheme.moduli.size {
+        number.is_right(index, values[place].value())
+      }
+  }
+}
+
+// Repair's promise covers whatever reading would promise if the lost slots were emptied.
+pub proof fn repair_mends_what_reads_once_emptied(
+  layout: Layout,
+  slots: [Slot],
+  sound: [Slot],
+  heading: Heading,
+  values: List<Integer>,
+) {
+  require are_emptied(sound, layout, slots), stand_for(layout, sound, heading, values)
+  claim mend_to(layout, slots, heading, values)
+
+  repairing.emptying_finds_the_lost(layout, slots, sound)
+  repairing.trading_keeps_the_count(layout, layout, slots, sound)
+}
 
 // Emptying lost slots never changes repair's shares, its positions to rewrite, or its failure.
 pub proof fn emptying_changes_nothing(layout: Layout, slots: [Slot], by_hand: [Slot]) {
@@ -109,108 +165,4 @@ spec fn is_partway(stopped: [Slot], slots: [Slot], repaired: Repaired, done: Int
         slot == slots[index]
       }
     }
-}
-
-proof fn stopping_keeps_the_promise(
-  layout: Layout,
-  slots: [Slot],
-  stopped: [Slot],
-  repaired: Repaired,
-  done: Int,
-  heading: Heading,
-  values: [Integer],
-) {
-  require mend_to(layout, slots, heading, values), layout.scheme.faults.missing > 0
-  require are_shares_of(repaired.shares, layout, heading, values)
-  require repaired.to_rewrite
-    == lost_slots(layout, slots) + differing(layout, slots, repaired.shares)
-  require is_partway(stopped, slots, repaired, done)
-  claim mend_to(layout, stopped, heading, values)
-
-  lost = lost_slots(layout, slots)
-  current = repaired.to_rewrite.get(done) else -1
-  fresh_shares_read_back(layout, slots, repaired.shares, heading, values)
-  prove every index, slot in stopped {
-    slot == slots[index]
-      or slot == repaired.shares[index]
-      or (index == current and is_lost(layout, stopped, index))
-  } by {
-    if slot is some(cut)
-        and cut.size < repaired.shares[index].size
-        and cut == repaired.shares[index][..cut.size] {
-      a_cut_share_is_spoiled(layout, repaired.shares[index], index, heading, cut)
-    }
-  }
-
-  // This is where the order matters: either the current slot was lost already, or no other is now.
-  if done < lost.size {
-    prove is_lost(layout, slots, current)
-    no_more_pass(
-      slots.size,
-      index => is_lost(layout, slots, index),
-      index => is_lost(layout, stopped, index),
-    )
-  } else {
-    prove every index in 0..slots.size {
-      if is_lost(layout, slots, index) { repaired.to_rewrite[..done].has(index) }
-    } by {
-      prove lost.has(index)
-    }
-
-    just_one_is_lost(layout, stopped, current, slots.size)
-  }
-
-  no_more_pass(
-    slots.size,
-    index => is_outvoted(layout, slots, heading, index),
-    index => is_outvoted(layout, stopped, heading, index),
-  )
-  prove every place, value in values {
-    misleading_slots(layout, stopped, heading, place, value.value()).size
-      <= misleading_slots(layout, slots, heading, place, value.value()).size
-  } by {
-    no_more_pass(
-      slots.size,
-      index => misleads(layout, slots, heading, place, value.value(), index),
-      index => misleads(layout, stopped, heading, place, value.value(), index),
-    )
-  }
-}
-
-proof fn no_more_pass(end: Int, before: fn(Int) -> Bool, after: fn(Int) -> Bool) {
-  require end >= 0, every index in 0..end { before(index) or not after(index) }
-  claim range_list(0, end).filter(after).size <= range_list(0, end).filter(before).size
-
-  if end > 0 { no_more_pass(end - 1, before, after) }
-}
-
-proof fn just_one_is_lost(layout: Layout, slots: [Slot], one: Int, end: Int) {
-  require end >= 0, every index in 0..end { index == one or not is_lost(layout, slots, index) }
-  claim range_list(0, end).filter(index => is_lost(layout, slots, index)).size <= Int(one < end)
-
-  if end > 0 { just_one_is_lost(layout, slots, one, end - 1) }
-}
-
-proof fn fresh_shares_read_back(
-  layout: Layout,
-  slots: [Slot],
-  shares: [List<u8>],
-  heading: Heading,
-  values: [Integer],
-) {
-  require mend_to(layout, slots, heading, values), are_shares_of(shares, layout, heading, values)
-  claim every index, share in shares {
-    layout.has_heading(share, index, heading) and every place, value in values {
-      layout.held(share, index, place) == value.value().floor_mod(layout.scheme.moduli[index])
-    }
-  } by {
-    repairing.no_slot_gives_a_senseless_heading(layout, slots, heading, slots.size)
-    a_share_reads_back(
-      layout,
-      share,
-      index,
-      heading,
-      remainders_of(values, layout.scheme.moduli[index]),
-    )
-  }
 }

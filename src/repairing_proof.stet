@@ -106,14 +106,14 @@ pub spec fn differing(layout: Layout, slots: [Slot], shares: [List<u8>]) -> [Int
     .filter(index => not is_lost(layout, slots, index) and slots[index] != shares[index])
 }
 
-proof fn emptying_finds_the_lost(layout: Layout, slots: [Slot], sound: [Slot]) {
+pub proof fn emptying_finds_the_lost(layout: Layout, slots: [Slot], sound: [Slot]) {
   require are_emptied(sound, layout, slots)
   claim every index, slot in sound { (slot is none) == is_lost(layout, slots, index) }
   claim empty_slots(sound) == lost_slots(layout, slots)
 }
 
 // Reading the sound shares under the traded scheme counts faults just as repair promises to.
-proof fn trading_keeps_the_count(layout: Layout, traded: Layout, slots: [Slot], sound: [Slot]) {
+pub proof fn trading_keeps_the_count(layout: Layout, traded: Layout, slots: [Slot], sound: [Slot]) {
   require are_emptied(sound, layout, slots), layout.has_same_shares(traded)
   require lost_slots(layout, slots).size <= traded.scheme.faults.missing
   require traded.scheme.faults.wrong == wrong_still_allowed(layout, slots)
@@ -200,21 +200,6 @@ proof fn reading_promises_no_more(layout: Layout, slots: [Slot]) {
       )
     }
   }
-}
-
-// It also mends whatever reading would promise if the lost slots were emptied.
-pub proof fn reading_the_sound_promises_no_more(
-  layout: Layout,
-  slots: [Slot],
-  sound: [Slot],
-  heading: Heading,
-  values: List<Integer>,
-) {
-  require are_emptied(sound, layout, slots), stand_for(layout, sound, heading, values)
-  claim mend_to(layout, slots, heading, values)
-
-  emptying_finds_the_lost(layout, slots, sound)
-  trading_keeps_the_count(layout, layout, slots, sound)
 }
 
 // Reading counts a share that's spoiled on its own as bad, and repair counts it as lost. So with

@@ -1,11 +1,12 @@
-// The rules that shares keep, from writing a list to reading or repairing it. Nothing here is
-// compiled.
+// The laws of writing and reading shares that users rely on. Nothing here is compiled.
+//
+// Two more are about private details of the bytes, and so are kept with those:
+// `a_changed_byte_is_caught` in layout_proof.stet, and `other_bits_are_harmless` in packing.stet.
 import big { Integer }
 import ./encoded { Encoded }
 import ./layout { Heading, Layout, a_share_reads_back }
 import ./parts { Part }
-import ./reading { empty_slots, is_readable, read_share, read_shares, stand_for, wrong_slots }
-import ./repairing { mend_to, remainders_of, repair_shares }
+import ./reading { empty_slots, is_readable, read_shares, wrong_slots }
 import ./writing { Slot, can_write, column, heading_for, is_in_all, write_share, write_shares }
 
 // While each number's faults are within the promise, it comes back with just those named.
@@ -30,48 +31,12 @@ pub proof fn reading_keeps_the_promise(
   reading.reading_counts_every_fault(numbers[place], layout, slots, heading, place, x.value())
 }
 
-// Whether each number is of the layout's scheme, has bounds that hold its value, and has all of
-// that value's remainders.
-spec fn are_undamaged(numbers: [Encoded], layout: Layout, values: [Integer]) -> Bool {
-  numbers.size == values.size and every place, number in numbers {
-    number.scheme == layout.scheme
-      and number.bounds.holds(values[place].value())
-      and every index in 0..layout.scheme.moduli.size {
-        number.is_right(index, values[place].value())
-      }
-  }
-}
+// However a list's count was forged, it's only read if some slot has a bit for each number.
+pub proof fn a_count_cannot_outgrow_its_shares(layout: Layout, slots: [Slot], heading: Heading) {
+  require is_readable(layout, slots, heading)
+  claim any slot in slots { slot is some(share) and heading.count <= 8 * share.size }
 
-// Within the promise, repair gives byte for byte the shares that the undamaged list is written as.
-// That's either reading's promise, or repair's wider one.
-pub proof fn repair_restores_every_byte(
-  layout: Layout,
-  numbers: [Encoded],
-  values: List<Integer>,
-  slots: [Slot],
-) {
-  spec heading = heading_for(layout.scheme, numbers.map(number => number.bounds))
-
-  require are_undamaged(numbers, layout, values)
-  require stand_for(layout, slots, heading, values) or mend_to(layout, slots, heading, values)
-
-  claim can_write(layout.scheme, numbers)
-  claim if write_shares(layout, numbers) returns written {
-    if repair_shares(layout, slots) returns repaired {
-      repaired.shares.size == written.size and every index, share in repaired.shares {
-        written[index] is some(original) and original == share
-      }
-    }
-  }
-
-  undamaged_columns(layout, numbers, values)
-}
-
-proof fn undamaged_columns(layout: Layout, numbers: [Encoded], values: [Integer]) {
-  require are_undamaged(numbers, layout, values)
-  claim every index, modulus in layout.scheme.moduli {
-    is_in_all(numbers, index) and column(numbers, index) == remainders_of(values, modulus)
-  }
+  reading.winners_share_a_slot(layout, slots, heading, heading)
 }
 
 // A slot that's left as it was written has no fault of its own: it's empty only if its part was
