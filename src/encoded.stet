@@ -1,5 +1,5 @@
 // A number as a list of remainders, with bounds on how large it could be.
-part arithmetic, decoding, decoding_proof, splitting
+part arithmetic, decoding, decoding_proof, gathering_laws, splitting, splitting_proof
 
 import big { Integer }
 import ./congruence { Congruence }
