@@ -7,7 +7,7 @@ import ./correction
 import ./modular
 import ./moduli { product }
 import ./parts { Part }
-import ./range { Operation, Range, exact, hull }
+import ./range { Operation, Range, covering_bounds, exact, has_ends_from }
 import ./refusal { Refusal }
 import ./scheme { Scheme }
 import ./theory/coprime { are_coprime }

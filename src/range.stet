@@ -111,8 +111,30 @@ pub fn reach(operation: Operation, a: Range, b: Range) -> Range {
   }
 }
 
+// Returns the smallest range that covers every item's bounds, or `protected` if there are no items.
+// It takes the items, and not a list of their bounds, so that those needn't be copied.
+pub fn covering_bounds<T>(protected: Range, items: [T], bounds_of: fn(T) -> read Range) -> Range {
+  claim every item in items { result.covers(bounds_of(item)) }
+  claim if items.is_empty() {
+    result == protected
+  } else {
+    has_ends_from(result, items.map(item => bounds_of(item)))
+  }
+
+  if items.is_empty() { return protected }
+  var covering = copy bounds_of(items[0])
+  for item in items { covering = hull(covering, bounds_of(item)) }
+  covering
+}
+
+// Whether each end of `covering` is that end of one of the bounds.
+pub spec fn has_ends_from(covering: Range, all_bounds: [Range]) -> Bool {
+  any bounds in all_bounds { bounds.low.value() == covering.low.value() }
+    and any bounds in all_bounds { bounds.high.value() == covering.high.value() }
+}
+
 // Returns the smallest range that covers both.
-pub fn hull(take a: Range, b: Range) -> Range {
+fn hull(take a: Range, b: Range) -> Range {
   claim result.low.value() == min((old a).low.value(), b.low.value())
   claim result.high.value() == max((old a).high.value(), b.high.value())
 

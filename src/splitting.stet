@@ -59,7 +59,7 @@ pub fn Encoded.from_parts(scheme: Scheme, parts: [Part]) -> Encoded fails Refusa
     if parts.is_empty() {
       result.bounds == scheme.range
     } else {
-      has_ends_from(result.bounds, parts)
+      has_ends_from(result.bounds, parts.map(part => part.bounds))
     }
   }
 
@@ -68,37 +68,28 @@ pub fn Encoded.from_parts(scheme: Scheme, parts: [Part]) -> Encoded fails Refusa
 
   if parts.any(part => part.scheme != scheme) { fail :different_schemes }
 
+  (remainders, disputed) = compare_copies(parts, scheme.moduli.size)
+
   // Decoding can't be left to count these, since arithmetic and splitting forget them.
-  disputed = find_disputed(parts, scheme.moduli.size)
   if disputed.size > scheme.faults.wrong { fail :conflicting_parts(disputed[0]) }
 
-  var remainders = List<Int?>.filled(scheme.moduli.size, none)
-  var bounds = if parts.is_empty() { scheme.range } else { parts[0].bounds }
-  for at, part in parts {
-    invariant every index, held in remainders { is_some_copy(held, parts[..at], index) }
-
-    remainders[part.index] = min(remainders[part.index] else part.remainder, part.remainder)
-    bounds = hull(bounds, part.bounds)
-  }
-
+  bounds = covering_bounds(scheme.range, parts, part => part.bounds)
   Encoded { scheme, remainders, bounds, disputed }
 }
 
-// Returns the positions whose copies disagree, in order.
-fn find_disputed(parts: [Part], part_count: Size) -> List<Int> {
+// Returns each position's smallest copy, and in order, the positions whose copies disagree.
+fn compare_copies(parts: [Part], part_count: Size) -> (List<Int?>, List<Int>) {
   proved require every part in parts { part.index < part_count }
-  claim result == disputed_before(parts, part_count)
+  claim result.1 == disputed_before(parts, part_count)
 
-  var seen = List<Int?>.filled(part_count, none), disputes = List.filled(part_count, false)
+  var smallest = List<Int?>.filled(part_count, none), disputes = List.filled(part_count, false)
   for at, part in parts {
-    invariant every index, held in seen { is_some_copy(held, parts[..at], index) }
+    invariant every index, held in smallest { is_some_copy(held, parts[..at], index) }
     invariant every index, dispute in disputes { dispute == is_disputed(parts[..at], index) }
 
-    if seen[part.index] is some(earlier) and earlier != part.remainder {
-      disputes[part.index] = true
-    }
-
-    seen[part.index] = part.remainder
+    earlier = smallest[part.index] else part.remainder
+    if earlier != part.remainder { disputes[part.index] = true }
+    smallest[part.index] = min(earlier, part.remainder)
   }
 
   var disputed = List<Int>()
@@ -106,5 +97,5 @@ fn find_disputed(parts: [Part], part_count: Size) -> List<Int> {
     if dispute { disputed.push(index) }
   }
 
-  disputed
+  (smallest, disputed)
 }

@@ -9,12 +9,6 @@ spec fn has_wrong_copy(parts: [Part], index: Int, x: Int) -> Bool {
   any part in parts { part.index == index and not part.is_right(x) }
 }
 
-// Whether each end of `bounds` is that end of some part's bounds.
-spec fn has_ends_from(bounds: Range, parts: [Part]) -> Bool {
-  any part in parts { part.bounds.low.value() == bounds.low.value() }
-    and any part in parts { part.bounds.high.value() == bounds.high.value() }
-}
-
 // Whether the part's remainder is in its place.
 spec fn Encoded.has_part(self, part: Part) -> Bool {
   @remainders.get(part.index) is some(some(remainder)) and remainder == part.remainder

@@ -2,7 +2,7 @@
 import ./encoded { Encoded }
 import ./layout { Heading, Layout }
 import ./parts { Part }
-import ./range { Range, hull }
+import ./range { Range, covering_bounds, has_ends_from }
 import ./refusal { Refusal }
 import ./scheme { Scheme }
 
@@ -68,16 +68,8 @@ pub fn heading_for(scheme: Scheme, all_bounds: [Range]) -> Heading {
     has_ends_from(result.bounds, all_bounds)
   }
 
-  if all_bounds.is_empty() { return Heading { count: 0, bounds: scheme.range } }
-  var covering = all_bounds[0]
-  for bounds in all_bounds { covering = hull(covering, bounds) }
-  Heading { count: all_bounds.size, bounds: covering }
-}
-
-// Whether each end of `covering` is that end of one of the bounds.
-spec fn has_ends_from(covering: Range, all_bounds: [Range]) -> Bool {
-  any bounds in all_bounds { bounds.low.value() == covering.low.value() }
-    and any bounds in all_bounds { bounds.high.value() == covering.high.value() }
+  bounds = covering_bounds(scheme.range, all_bounds, own => own)
+  Heading { count: all_bounds.size, bounds }
 }
 
 pub spec fn is_in_all(numbers: [Encoded], index: Int) -> Bool {
