@@ -2,8 +2,8 @@ import remainders {
   Damage, Encoded, Faults, Range, Refusal, Scheme, Slot, read_shares, write_shares,
 }
 import ./samples {
-  byte_scheme, decoded, flipped_sample, sample_list, sample_slots, share_in, spoiled_samples,
-  wiped_sample, with_remainders,
+  Spoiling, byte_scheme, decoded, emptied, flipped, sample_slots, share_in, shares_of, spoiled,
+  wiped, with_remainders,
 }
 
 test "a list reads back with the bounds that cover all of its numbers" {
@@ -15,7 +15,8 @@ test "a list reads back with the bounds that cover all of its numbers" {
 expect read_shares(byte_scheme(), write_shares(byte_scheme(), [])) == []
 
 test "a spoiled share holds 0, and is named as wrong even where that's right" {
-  numbers = read_shares(byte_scheme(), each(spoiled_samples()))
+  slots = spoiled(emptied(sample_slots(), [1]), [4], each(Spoiling.all))
+  numbers = read_shares(byte_scheme(), slots)
   expect numbers[0].remainders == [36, none, 247, 241, 0, 232]
   expect numbers[0].bounds == Range(-10, 5000)
   expect numbers.map(number => number.decode())
@@ -25,13 +26,13 @@ test "a spoiled share holds 0, and is named as wrong even where that's right" {
 }
 
 test "a flipped bit harms one part of one number" {
-  numbers = read_shares(byte_scheme(), flipped_sample([(0, 0), (2, 1), (5, 2)]))
+  numbers = read_shares(byte_scheme(), flipped(sample_slots(), [(0, 0), (2, 1), (5, 2)]))
   expect numbers.map(number => number.decode())
     == [decoded(1000, [], [0]), decoded(0, [], [2]), decoded(-7, [], [5])]
 }
 
 test "a number with too many wrong parts doesn't stop the others from being read" {
-  numbers = read_shares(byte_scheme(), flipped_sample([(0, 2), (2, 2)]))
+  numbers = read_shares(byte_scheme(), flipped(sample_slots(), [(0, 2), (2, 2)]))
   expect numbers[0].decode() == decoded(1000) and numbers[1].decode() == decoded(0)
   expect numbers[2].decode() fails :too_many_wrong
 }
@@ -45,11 +46,11 @@ test "an impossible remainder is read as it was stored, so it's named" {
 }
 
 test "wiped or swapped shares are too many wrong, unless too many are missing" {
-  var swapped = sample_slots(), emptied = wiped_sample()
+  all_wiped = wiped(sample_slots(), [0, 1, 2, 3, 4, 5])
+  var swapped = sample_slots()
   swapped.swap(2, 3)
-  (emptied[0], emptied[1]) = (none, none)
-  expect read_shares(byte_scheme(), each(wiped_sample(), swapped)) fails Damage.too_many_wrong
-  expect read_shares(byte_scheme(), emptied) fails Damage.too_many_missing
+  expect read_shares(byte_scheme(), each(all_wiped, swapped)) fails Damage.too_many_wrong
+  expect read_shares(byte_scheme(), emptied(all_wiped, [0, 1])) fails Damage.too_many_missing
 }
 
 test "another count of slots is refused" {
@@ -58,21 +59,19 @@ test "another count of slots is refused" {
 }
 
 test "a stale share is outvoted wherever it is, and a tie is too many wrong" {
-  stale = write_shares(byte_scheme(), sample_list()[..2])
   index = each(0..6)
-  var slots = sample_slots()
-  slots[index] = stale[index]
+  slots = spoiled(sample_slots(), [index], :stale)
   expect read_shares(byte_scheme(), slots)[2].decode() == decoded(-7, [], [index])
-  expect read_shares(byte_scheme(), stale[..3] + sample_slots()[3..]) fails Damage.too_many_wrong
+
+  tied = spoiled(sample_slots(), [0, 1, 2], :stale)
+  expect read_shares(byte_scheme(), tied) fails Damage.too_many_wrong
 }
 
 test "the count and the bounds are voted on together" {
   // Five shares give the list's count and five its bounds, but only four give both.
-  shorter = [1000, 0].map(value => Encoded(byte_scheme(), value, Range(-10, 5000)))
-  wider = [1000, 0, -7].map(value => Encoded(byte_scheme(), value, Range(-10, 5001)))
   var slots = sample_slots()
-  slots[0] = write_shares(byte_scheme(), shorter)[0]
-  slots[1] = write_shares(byte_scheme(), wider)[1]
+  slots[0] = shares_of(byte_scheme(), [1000, 0], Range(-10, 5000))[0]
+  slots[1] = shares_of(byte_scheme(), [1000, 0, -7], Range(-10, 5001))[1]
   expect read_shares(byte_scheme(), slots) fails Damage.too_many_wrong
 }
 
@@ -85,9 +84,7 @@ test "a number that was written with faults reads back with them" {
 }
 
 test "shares can be read with their spares divided another way" {
-  var slots = sample_slots()
-  for index in [0, 2, 4] { slots[index] = none }
-  numbers = read_shares(Scheme(byte_scheme().range, 8, Faults { missing: 3 }), slots)
+  numbers = read_shares(byte_scheme(Faults { missing: 3 }), emptied(sample_slots(), [0, 2, 4]))
   expect numbers.map(number => number.decode())
     == [1000, 0, -7].map(value => decoded(value, [0, 2, 4]))
 }
@@ -99,10 +96,9 @@ test "shares of another range are spoiled, even with the same moduli" {
 }
 
 test "a share of other moduli is spoiled, even with the same range, position and size" {
-  other = Scheme(byte_scheme().range, 8, Faults { missing: 2, wrong: 1 })
+  other = byte_scheme(Faults { missing: 2, wrong: 1 })
   var slots = sample_slots()
-  numbers = [1000, 0, -7].map(value => Encoded(other, value, Range(-10, 5000)))
-  slots[0] = write_shares(other, numbers)[0]
+  slots[0] = shares_of(other, [1000, 0, -7], Range(-10, 5000))[0]
   expect read_shares(byte_scheme(), slots)[1].decode() == decoded(0, [], [0])
 }
 

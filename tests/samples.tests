@@ -1,10 +1,10 @@
-// The scheme and the list that the tests of shares have in common.
+// The scheme, the list and the ways to damage it that these tests have in common.
 import big { Integer }
 import remainders { Decoded, Encoded, Faults, Range, Scheme, Slot, write_shares }
 
-// Its moduli are 241, 247, 251, 253, 255 and 256.
-pub fn byte_scheme() -> Scheme {
-  Scheme(Range(-1_000_000, 1_000_000), 8, Faults { missing: 1, wrong: 1 })
+// With three spares, its moduli are 241, 247, 251, 253, 255 and 256.
+pub fn byte_scheme(faults: Faults = Faults { missing: 1, wrong: 1 }) -> Scheme {
+  Scheme(Range(-1_000_000, 1_000_000), 8, faults)
 }
 
 pub fn sample_list() -> List<Encoded> {
@@ -16,6 +16,10 @@ pub fn sample_list() -> List<Encoded> {
 }
 
 pub fn sample_slots() -> List<Slot> { write_shares(byte_scheme(), sample_list()) }
+
+pub fn shares_of(scheme: Scheme, values: [Int], bounds: Range) -> List<Slot> {
+  write_shares(scheme, values.map(value => Encoded(scheme, value, bounds)))
+}
 
 pub fn share_in(slots: [Slot], index: Int) -> List<u8> {
   slots[index] else panic("the slot is empty")
@@ -29,27 +33,46 @@ pub fn decoded(value: Int, missing: [Int] = [], wrong: [Int] = []) -> Decoded {
   Decoded { value: Integer.from_int(value), missing, wrong }
 }
 
-// Returns the sample's slots with 1 empty, and with 4 spoiled in each of eight ways.
-pub fn spoiled_samples() -> List<List<Slot>> {
-  good = share_in(sample_slots(), 4)
-  widened = [1000, 0, -7].map(value => Encoded(byte_scheme(), value, Range(-10, 1_000_000)))
-  bad_shares: List<List<u8>> = [
-    [],
-    List.filled(good.size, u8(0)),
-    List.filled(good.size, u8(255)),
-    good[..good.size - 1],
-    good + [0],
-    share_in(sample_slots(), 3),
-    share_in(write_shares(byte_scheme(), sample_list()[..2]), 4),
-    share_in(write_shares(byte_scheme(), widened), 4),
-  ]
+// The ways to spoil a share of the sample's values. A stale one is of a list that lacks the last.
+pub table Spoiling | is_on_its_own: Bool {
+  no_bytes         | true
+  zeros            | true
+  ones             | true
+  cut_short        | true
+  padded           | true
+  misplaced        | true
+  stale            | false
+  other_bounds     | false
+}
 
-  bad_shares.map(bad => {
-    var slots = sample_slots()
-    slots[1] = none
-    slots[4] = bad
-    slots
-  })
+pub fn spoiled(take slots: List<Slot>, positions: [Int], how: Spoiling) -> List<Slot> {
+  scheme = byte_scheme()
+  for index in positions {
+    good = share_in(slots, index)
+    bad: List<u8> = match how {
+      :no_bytes => []
+      :zeros => List.filled(good.size, u8(0))
+      :ones => List.filled(good.size, u8(255))
+      :cut_short => good[..good.size - 1]
+      :padded => good + [0]
+      :misplaced => share_in(slots, (index - 1).floor_mod(slots.size))
+      :stale => share_in(shares_of(scheme, [1000, 0], scheme.range), index)
+      :other_bounds => share_in(shares_of(scheme, [1000, 0, -7], Range(-10, 1_000_000)), index)
+    }
+
+    slots[index] = bad
+  }
+
+  slots
+}
+
+pub fn wiped(take slots: List<Slot>, positions: [Int]) -> List<Slot> {
+  spoiled(slots, positions, :zeros)
+}
+
+pub fn emptied(take slots: List<Slot>, positions: [Int]) -> List<Slot> {
+  for index in positions { slots[index] = none }
+  slots
 }
 
 // Returns the slots of a list of three numbers in 8-bit parts, with the lowest bit of a remainder
@@ -62,10 +85,4 @@ pub fn flipped(take slots: List<Slot>, flips: [(Int, Int)]) -> List<Slot> {
   }
 
   slots
-}
-
-pub fn flipped_sample(flips: [(Int, Int)]) -> List<Slot> { flipped(sample_slots(), flips) }
-
-pub fn wiped_sample() -> List<Slot> {
-  sample_slots().map(slot => slot.map(share => List.filled(share.size, u8(0))))
 }

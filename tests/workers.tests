@@ -1,5 +1,9 @@
-import remainders { Range, read_share, read_shares, write_share, write_shares }
-import ./samples { byte_scheme, decoded, sample_slots, share_in, spoiled_samples }
+import remainders { Part, Range, read_share, read_shares, write_share, write_shares }
+import ./samples { Spoiling, byte_scheme, decoded, sample_slots, share_in, spoiled }
+
+fn read_spoiled(how: Spoiling) -> List<Part> {
+  read_share(byte_scheme(), 4, share_in(spoiled(sample_slots(), [4], how), 4))
+}
 
 test "a share is read alone as a list of parts" {
   parts = read_share(byte_scheme(), 4, share_in(sample_slots(), 4))
@@ -19,13 +23,12 @@ test "a share is refused as another position, or as one that the scheme doesn't 
 }
 
 test "a worker refuses a share that's spoiled on its own, but not one that only a vote would show" {
-  shares = spoiled_samples().map(slots => share_in(slots, 4))
-  for share in shares[..6] {
-    expect read_share(byte_scheme(), 4, share) fails :spoiled_share
+  for how in Spoiling.all {
+    if how.is_on_its_own { expect read_spoiled(how) fails :spoiled_share }
   }
 
-  expect read_share(byte_scheme(), 4, shares[6]).size == 2
-  expect read_share(byte_scheme(), 4, shares[7])[0].bounds == Range(-10, 1_000_000)
+  expect read_spoiled(:stale).size == 2
+  expect read_spoiled(:other_bounds)[0].bounds == Range(-10, 1_000_000)
 }
 
 test "six workers who double their shares write what doubling the whole list does" {

@@ -1,4 +1,4 @@
-import remainders { Encoded, Faults, Part, Range, Scheme, write_share, write_shares }
+import remainders { Encoded, Faults, Part, Range, write_share, write_shares }
 import ./samples { byte_scheme, sample_list, sample_slots, share_in, with_remainders }
 
 test "a list is written as six small shares, which end with its remainders" {
@@ -54,7 +54,7 @@ test "a worker writes the same share as the whole list has" {
 }
 
 test "a number or part of another scheme is refused, even with the same moduli" {
-  other = Encoded(Scheme(byte_scheme().range, 8, Faults { missing: 3 }), 5, Range(0, 5))
+  other = Encoded(byte_scheme(Faults { missing: 3 }), 5, Range(0, 5))
   expect write_shares(byte_scheme(), sample_list() + [other]) fails :different_schemes
   expect write_share(byte_scheme(), 0, [other.parts()[0]]) fails :different_schemes
 }
@@ -69,7 +69,7 @@ test "a worker's parts have to be of its position, and the scheme has to have th
 test "no such part is refused before another scheme, and that before anything else" {
   partial = with_remainders([36, none, 247, 241, 235, 232])
   whole = Encoded(byte_scheme(), 1000, Range(0, 5000))
-  other = Encoded(Scheme(byte_scheme().range, 8, Faults { missing: 3 }), 1000, Range(0, 5000))
+  other = Encoded(byte_scheme(Faults { missing: 3 }), 1000, Range(0, 5000))
   expect write_shares(byte_scheme(), [partial, whole, other]) fails :different_schemes
   expect write_shares(byte_scheme(), [partial, whole]) fails :partly_missing(1)
 
