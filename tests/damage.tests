@@ -12,6 +12,9 @@ type Values = List<i16> where it.size <= 5
 type Harms = List<(u8, Harm)> where it.size <= 5
 type Losses = List<u8> where it.size <= 4
 
+// A list to store, and what its scheme is made from.
+data Drawn { width: Width, missing: FaultCount, wrong: FaultCount, values: Values }
+
 // A stale share is one of a list that has a number more, or has wider bounds.
 type Harm =
   | lose
@@ -28,6 +31,24 @@ type Move = wider_range | narrower_parts | more_spares
 // What the model knows of a slot. `spoiled` and `foreign` are shares that are spoiled on their own.
 type Held = empty | spoiled | foreign | share(Contents)
 data Contents { bounds: Range, remainders: List<Int> }
+
+// A list as it was written, its slots after the harms, and what the model knows of each.
+data Trial {
+  scheme: Scheme,
+  numbers: List<Encoded>,
+  written: List<Slot>,
+  slots: List<Slot>,
+  model: List<Held>,
+}
+
+type Outcome = repaired(List<List<u8>>, List<Int>, Bool) | damaged(Damage) | stopped(Undecodable)
+
+fn Drawn.scheme(self) -> Scheme {
+  Scheme(Range(-50_000, 50_000), @width, Faults { missing: @missing, wrong: @wrong })
+}
+
+// How many bits a remainder takes in this position's share.
+fn width_at(scheme: Scheme, index: Int) -> Int { (scheme.moduli[index] - 1).bit_width() }
 
 fn contents(numbers: [Encoded], index: Int, scheme: Scheme) -> Contents {
   Contents {
@@ -72,7 +93,7 @@ fn encode_all(scheme: Scheme, values: [i16], high: Int) -> List<Encoded> {
 }
 
 fn moved(scheme: Scheme, how: Move) -> Scheme {
-  width = (scheme.moduli[scheme.moduli.size - 1] - 1).bit_width()
+  width = width_at(scheme, scheme.moduli.size - 1)
   match how {
     :wider_range => Scheme(Range(-50_000, 50_001), width, scheme.faults)
     :narrower_parts => Scheme(scheme.range, 5, scheme.faults)
@@ -80,8 +101,9 @@ fn moved(scheme: Scheme, how: Move) -> Scheme {
   }
 }
 
-// Returns the list's slots after the harms, and what the model knows of each.
-fn harmed(scheme: Scheme, values: [i16], harms: [(u8, Harm)]) -> (List<Slot>, List<Held>) {
+fn harmed(list: Drawn, harms: [(u8, Harm)]) -> Trial {
+  scheme = list.scheme()
+  values = list.values
   numbers = encode_all(scheme, values, 32_767)
   written = write_shares(scheme, numbers)
   heading_size = share_in(write_shares(scheme, []), 0).size
@@ -123,7 +145,7 @@ fn harmed(scheme: Scheme, values: [i16], harms: [(u8, Harm)]) -> (List<Slot>, Li
       }
       :flip(drawn_bit) => {
         if values.is_empty() { continue }
-        width = (scheme.moduli[index] - 1).bit_width()
+        width = width_at(scheme, index)
         bit = Int(drawn_bit) % (values.size * width)
         share[heading_size + bit / 8] ^= u8(128) >> (bit % 8)
         var flipped = contents(numbers, index, scheme)
@@ -136,18 +158,68 @@ fn harmed(scheme: Scheme, values: [i16], harms: [(u8, Harm)]) -> (List<Slot>, Li
     model[index] = held
   }
 
-  (slots, model)
+  Trial { scheme, numbers, written, slots, model }
 }
 
-test "reading and repair agree with the model, whatever the damage" (
-  width: Width,
-  missing: FaultCount,
-  wrong: FaultCount,
-  values: Values,
+// Loses some slots, and flips a remainder in each of the others, for as long as a number is left
+// that may have another wrong part. With less damage, the order of rewriting seldom matters.
+fn most_harm(scheme: Scheme, count: Size, seed: u64) -> List<(u8, Harm)> {
+  var rng = random.new(seed), order = positions(scheme.moduli.size), harms = List<(u8, Harm)>()
+  rng.shuffle(edit order)
+  both_allowances = scheme.faults.missing + scheme.faults.wrong
+  lost_count = rng.below(both_allowances + 1)
+  still_allowed = min(scheme.faults.wrong, both_allowances - lost_count)
+  for index in order[..lost_count] {
+    harms.push((u8(index), if rng.below(2) == 0 { :lose } else { :garble([0]) }))
+  }
+
+  for nth, index in order[lost_count..].first_items(count * still_allowed) {
+    width = width_at(scheme, index)
+    harms.push((u8(index), :flip(u16(nth / still_allowed * width + rng.below(width)))))
+  }
+
+  harms
+}
+
+fn outcome(scheme: Scheme, slots: [Slot]) -> Outcome {
+  repaired = repair_shares(scheme, slots) catch problem {
+    match problem {
+      Damage(damage) => return :damaged(damage)
+      Undecodable(number) => return :stopped(number)
+      Refusal(refusal) => fail refusal
+    }
+  }
+
+  :repaired(repaired.shares, repaired.to_rewrite, repaired.is_unchecked)
+}
+
+// Whether the vote went to the list's own count and bounds, and not to those of stale shares.
+fn Trial.is_own_heading(self, winner: Contents) -> Bool {
+  agrees(:share(winner), contents(@numbers, 0, @scheme))
+}
+
+// The positions that the vote rejected, or whose shares hold a wrong remainder at `place`.
+fn Trial.wrong_positions(self, place: Int, rejected: [Int]) -> List<Int> {
+  positions(@model.size).filter(index => {
+    rejected.has(index)
+      or (@model[index] is :share(own)
+        and @numbers[place].remainders[index] != own.remainders[place])
+  })
+}
+
+fn Trial.expect_restored(self) {
+  repaired = repair_shares(@scheme, @slots)
+  expect repaired.shares.map(share => some(share)) == @written
+  expect repaired.to_rewrite == model_order(@model, @slots, @written)
+}
+
+// In reading's promise, only an empty slot is missing, and every spoiled share is wrong.
+test "reading agrees with the model, and a list within reading's promise decodes and is repaired" (
+  list: Drawn,
   harms: Harms,
 ) {
-  scheme = Scheme(Range(-50_000, 50_000), width, Faults { missing, wrong })
-  (slots, model) = harmed(scheme, values, harms)
+  trial = harmed(list, harms)
+  Trial { scheme, slots, model, .. } = trial
   (winner, spoiled) = model_vote(model, scheme.faults) catch damage {
     expect read_shares(scheme, slots) fails Damage(problem) and problem == damage
     return
@@ -168,69 +240,49 @@ test "reading and repair agree with the model, whatever the damage" (
     })
   }
 
-  // The rest is the promise, which doesn't hold if the stale shares won, or a number has too many.
-  original = encode_all(scheme, values, 32_767)
-  if not agrees(:share(winner), contents(original, 0, scheme)) { return }
+  if not trial.is_own_heading(winner) { return }
   empty = positions(model.size).filter(index => model[index] is :empty)
   var is_within_promise = true
   for place, number in numbers {
-    bad = positions(model.size).filter(index => {
-      spoiled.has(index)
-        or (not empty.has(index) and number.remainders[index] != original[place].remainders[index])
-    })
-
-    if bad.size <= wrong {
-      expect number.decode() == decoded(values[place], empty, bad)
+    wrong = trial.wrong_positions(place, spoiled)
+    if wrong.size <= list.wrong {
+      expect number.decode() == decoded(list.values[place], empty, wrong)
     } else {
       is_within_promise = false
     }
   }
 
-  if not is_within_promise { return }
-  written = write_shares(scheme, original)
-  repaired = repair_shares(scheme, slots)
-  expect repaired.shares.map(share => some(share)) == written
-  expect repaired.to_rewrite == model_order(model, slots, written)
+  if is_within_promise { trial.expect_restored() }
 }
 
-test "repair agrees with the model, in which lost slots use up missing parts and then wrong ones" (
-  width: Width,
-  missing: FaultCount,
-  wrong: FaultCount,
-  values: Values,
+// In repair's wider promise, lost slots use up the missing parts and then the wrong ones.
+test "a list within repair's own promise is repaired, and past it repair fails as the model does" (
+  list: Drawn,
   harms: Harms,
 ) {
-  scheme = Scheme(Range(-50_000, 50_000), width, Faults { missing, wrong })
-  (slots, found) = harmed(scheme, values, harms)
-  lost = lost_positions(found)
-  if lost.size > missing + wrong {
+  trial = harmed(list, harms)
+  Trial { scheme, slots, model, .. } = trial
+  lost = lost_positions(model)
+  if lost.size > list.missing + list.wrong {
     expect repair_shares(scheme, slots) fails Damage.too_many_missing
     return
   }
 
-  still_allowed = min(wrong, missing + wrong - lost.size)
-  model = found.map(held => if held is :share(_) { held } else { Held.empty })
-  (winner, outvoted) = model_vote(model, Faults {
-    missing: lost.size,
-    wrong: still_allowed,
-  }) catch _ {
+  still_allowed = min(list.wrong, list.missing + list.wrong - lost.size)
+  sound = model.map(held => if held is :share(_) { held } else { Held.empty })
+  faults = Faults { missing: lost.size, wrong: still_allowed }
+  (winner, outvoted) = model_vote(sound, faults) catch _ {
     expect repair_shares(scheme, slots) fails Damage.too_many_wrong
     return
   }
 
-  // The rest is the promise, which doesn't hold if the stale shares won, or a number has too many.
-  original = encode_all(scheme, values, 32_767)
-  if not agrees(:share(winner), contents(original, 0, scheme)) { return }
-  for place, number in original {
-    bad = positions(model.size).filter(index => {
-      outvoted.has(index)
-        or (model[index] is :share(own) and number.remainders[index] != own.remainders[place])
-    })
-
-    if bad.size <= still_allowed { continue }
+  if not trial.is_own_heading(winner) { return }
+  for place in 0..list.values.size {
+    wrong = trial.wrong_positions(place, outvoted)
+    if wrong.size <= still_allowed { continue }
 
     // With enough spares left, it can't be taken for another number.
-    if lost.size + bad.size + still_allowed <= missing + 2 * wrong {
+    if lost.size + wrong.size + still_allowed <= list.missing + 2 * list.wrong {
       expect repair_shares(scheme, slots) fails Undecodable(problem)
         and problem == Undecodable { place, damage: :too_many_wrong }
     }
@@ -238,35 +290,14 @@ test "repair agrees with the model, in which lost slots use up missing parts and
     return
   }
 
-  written = write_shares(scheme, original)
-  repaired = repair_shares(scheme, slots)
-  expect repaired.shares.map(share => some(share)) == written
-  expect repaired.to_rewrite == model_order(found, slots, written)
-}
-
-type Outcome = repaired(List<List<u8>>, List<Int>, Bool) | damaged(Damage) | stopped(Undecodable)
-
-fn outcome(scheme: Scheme, slots: [Slot]) -> Outcome {
-  repaired = repair_shares(scheme, slots) catch problem {
-    match problem {
-      Damage(damage) => return :damaged(damage)
-      Undecodable(number) => return :stopped(number)
-      Refusal(refusal) => fail refusal
-    }
-  }
-
-  :repaired(repaired.shares, repaired.to_rewrite, repaired.is_unchecked)
+  trial.expect_restored()
 }
 
 test "emptying slots whose shares a worker is refused never changes how repair ends" (
-  width: Width,
-  missing: FaultCount,
-  wrong: FaultCount,
-  values: Values,
+  list: Drawn,
   harms: Harms,
 ) {
-  scheme = Scheme(Range(-50_000, 50_000), width, Faults { missing, wrong })
-  (slots, _) = harmed(scheme, values, harms)
+  Trial { scheme, slots, .. } = harmed(list, harms)
   expected = outcome(scheme, slots)
   var by_hand = copy slots
   for index, slot in slots {
@@ -279,73 +310,43 @@ test "emptying slots whose shares a worker is refused never changes how repair e
 }
 
 test "a repair says just when it's unchecked, and names just the foreign shares" (
-  width: Width,
-  missing: FaultCount,
-  wrong: FaultCount,
-  values: Values,
+  list: Drawn,
   harms: Harms,
 ) {
-  scheme = Scheme(Range(-50_000, 50_000), width, Faults { missing, wrong })
-  (slots, model) = harmed(scheme, values, harms)
+  Trial { scheme, slots, model, .. } = harmed(list, harms)
   repaired = repair_shares(scheme, slots) catch _ { return }
-  expect repaired.is_unchecked == (lost_positions(model).size == missing + 2 * wrong)
+  expect repaired.is_unchecked == (lost_positions(model).size == list.missing + 2 * list.wrong)
   expect repaired.foreign == positions(model.size).filter(index => model[index] is :foreign)
 }
 
 test "however many slots are lost, one wrong remainder never gets into a checked repair" (
-  width: Width,
-  missing: FaultCount,
-  wrong: FaultCount,
-  values: Values,
+  list: Drawn,
   losses: Losses,
   flip: (u8, u16),
 ) {
-  scheme = Scheme(Range(-50_000, 50_000), width, Faults { missing, wrong })
   harms = losses.map(index => (index, Harm.lose)) + [(flip.0, Harm.flip(flip.1))]
-  (slots, _) = harmed(scheme, values, harms)
+  Trial { scheme, slots, written, .. } = harmed(list, harms)
   repaired = repair_shares(scheme, slots) catch _ { return }
-  written = write_shares(scheme, encode_all(scheme, values, 32_767))
   expect repaired.is_unchecked or repaired.shares.map(share => some(share)) == written
 }
 
-// Loses some slots, and flips a remainder in each of the others, for as long as a number is left
-// that may have another wrong part. With less damage, the order of rewriting seldom matters.
-fn most_harm(scheme: Scheme, count: Size, seed: u64) -> List<(u8, Harm)> {
-  var rng = random.new(seed), order = positions(scheme.moduli.size), harms = List<(u8, Harm)>()
-  rng.shuffle(edit order)
-  both_allowances = scheme.faults.missing + scheme.faults.wrong
-  lost_count = rng.below(both_allowances + 1)
-  still_allowed = min(scheme.faults.wrong, both_allowances - lost_count)
-  for index in order[..lost_count] {
-    harms.push((u8(index), if rng.below(2) == 0 { :lose } else { :garble([0]) }))
-  }
-
-  for nth, index in order[lost_count..].first_items(count * still_allowed) {
-    width = (scheme.moduli[index] - 1).bit_width()
-    harms.push((u8(index), :flip(u16(nth / still_allowed * width + rng.below(width)))))
-  }
-
-  harms
-}
-
 test "if a part may be missing, rewriting can stop anywhere and repair gives the same shares" (
-  width: Width,
+  drawn: Drawn,
   more_missing: Bool,
-  wrong: FaultCount,
-  values: Values,
   seed: u64,
   cut: u8,
 ) {
-  scheme = Scheme(Range(-50_000, 50_000), width, Faults { missing: 1 + Int(more_missing), wrong })
-  var slots = harmed(scheme, values, most_harm(scheme, values.size, seed)).0
-  repaired = repair_shares(scheme, slots)
+  list = Drawn { ..drawn, missing: 1 + Int(more_missing) }
+  scheme = list.scheme()
+  var trial = harmed(list, most_harm(scheme, list.values.size, seed))
+  repaired = repair_shares(scheme, trial.slots)
   for index in repaired.to_rewrite {
     share = repaired.shares[index]
     for size in [0, Int(cut) % share.size, share.size - 1, share.size] {
-      slots[index] = copy share[..size]
-      expect repair_shares(scheme, slots).shares == repaired.shares
+      trial.slots[index] = copy share[..size]
+      expect repair_shares(scheme, trial.slots).shares == repaired.shares
     }
   }
 
-  expect slots == write_shares(scheme, encode_all(scheme, values, 32_767))
+  expect trial.slots == trial.written
 }
