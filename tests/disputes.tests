@@ -1,10 +1,6 @@
 // What a caller gets from gathering copies that disagree.
-import big { Integer }
-import remainders { Decoded, Encoded, Faults, Part, Range, Scheme }
-
-fn byte_scheme() -> Scheme {
-  Scheme(Range(-1_000_000, 1_000_000), 8, Faults { missing: 1, wrong: 1 })
-}
+import remainders { Encoded, Faults, Part, Range, Scheme }
+import ./samples { byte_scheme, decoded }
 
 // Its remainders are 36, 12, 247, 241, 235 and 232.
 fn thousand() -> Encoded { Encoded(byte_scheme(), 1000, Range(0, 5000)) }
@@ -24,10 +20,6 @@ fn read_back(number: Encoded) -> Encoded {
   Encoded.from_remainders(number.scheme, number.remainders, number.bounds)
 }
 
-fn decoded(value: Int, wrong: [Int]) -> Decoded {
-  Decoded { value: Integer.from_int(value), missing: [], wrong }
-}
-
 test "a position holds the smallest of its copies in any order, even one that's no remainder" {
   (copies, smallest) = each(
     (copy [9, 7, 250][..], 7),
@@ -38,17 +30,17 @@ test "a position holds the smallest of its copies in any order, even one that's 
   var parts = thousand().parts().filter(other => other.index != 4)
   for count, remainder in copies { parts.insert(each(0..=count), part(4, remainder)) }
   expect gather(parts).remainders == [36, 12, 247, 241, smallest, 232]
-  expect gather(parts).decode() == decoded(1000, [4])
+  expect gather(parts).decode() == decoded(1000, wrong: [4])
 }
 
 test "a disputed position is named even if it holds the right copy, until it's stored or split" {
   gathered = with_copy(5, 255)
   expect gathered.remainders == [36, 12, 247, 241, 235, 232]
-  expect gathered.decode() == decoded(1000, [5])
+  expect gathered.decode() == decoded(1000, wrong: [5])
 
   again = each(read_back(gathered), gather(gathered.parts()))
   expect again == thousand()
-  expect again.decode() == decoded(1000, [])
+  expect again.decode() == decoded(1000)
 }
 
 test "a disputed position that holds the right copy still uses up a wrong part" {
@@ -62,8 +54,8 @@ test "in arithmetic, whole or a part at a time, the copy that's held is an ordin
   by_parts = List.filled_by(6, index => garbled.parts()[index].add(intact.parts()[index]))
   sum = each(garbled.add(intact), intact.add(garbled), gather(by_parts))
   expect sum.remainders == [72, 24, 243, 229, 242, 208]
-  expect sum.decode() == decoded(2000, [4])
-  expect intact.add(intact).decode() == decoded(2000, [])
+  expect sum.decode() == decoded(2000, wrong: [4])
+  expect intact.add(intact).decode() == decoded(2000)
 }
 
 test "two disputed positions are refused by the lower one" {
