@@ -157,8 +157,8 @@ Each of those calls always ends, and doesn't panic, given enough memory and stac
 ## What's only tested
 - That the rule for picking moduli is still the one that stored parts were made with. tests/stored.tests pins a whole list for each width from 7 to 62 bits, and reads stored parts of 16 and 32 bits.
 - Which `Refusal` the other calls fail with and what it holds, and the words of each failure.
-- That garbage is refused quickly when there are many spares for missing parts (test/limits.stet).
-- That parts of up to 20 bits are quick to be refused as too narrow (test/limits.stet and test/narrow_parts.stet).
+- That garbage is refused quickly when there are many spares for missing parts (test/garbage.stet).
+- That parts of up to 20 bits are quick to be refused as too narrow (test/narrow_parts.stet).
 - That shares have the bytes that FORMAT.md gives. src/layout.tests pins its example.
 - That a share of another position, range or set of moduli is spoiled. The last two rest on SHA-256.
 - Which number an `Undecodable` names, and the `damage` that it gives.

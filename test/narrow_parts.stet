@@ -1,4 +1,4 @@
-// Asks each width of up to 20 bits for just more than it can hold, under a limit on time.
+// Asks widths of up to 20 bits for more than they can hold, under limits on time.
 import big { Integer }
 import remainders { Faults, PartBits, Range, Scheme }
 import tasks
@@ -24,33 +24,48 @@ fn product(factors: [Int]) -> Integer {
   total
 }
 
-// The slowest should take a second, or three in the unoptimized build that a script gets.
-fn is_refused_quickly(range: Range, part_bits: PartBits, faults: Faults) -> Bool {
-  tasks.isolated(limits: tasks.Limits { cpu: :total(15s) }, () => {
+fn is_refused_within(limit: Duration, range: Range, part_bits: PartBits, faults: Faults) -> Bool {
+  is_refused = tasks.isolated(limits: tasks.Limits { cpu: :total(limit) }, () => {
     _ = Scheme(range, part_bits, faults) catch refusal { return refusal is :parts_too_narrow }
     false
+  })
+
+  if not is_refused {
+    Log.line("{faults.spares()} spares of {part_bits} bits weren't refused as too narrow")
+  }
+
+  is_refused
+}
+
+// Each should take a second at most.
+fn refuses_too_many_missing() -> Bool {
+  [(18, 30_000), (18, 22_999), (20, 100_000)].all(((part_bits, missing)) => {
+    is_refused_within(5s, Range(0, 1000), part_bits, Faults { missing })
+  })
+}
+
+// The slowest should take a second, or three in the unoptimized build that a script gets.
+fn refuses_one_number_too_many(part_bits: PartBits) -> Bool {
+  powers = prime_powers(1 << part_bits)
+  count = powers.size
+
+  // The moduli can run out for the range's sake, the faults', or both.
+  all_faults = [
+    Faults {},
+    Faults { wrong: count / 4 },
+    Faults { missing: count - 1 },
+    Faults { missing: count },
+  ]
+  all_faults.all(faults => {
+    range = Range.from_big(Integer.from_int(0), product(powers[..count - faults.spares()]))
+    is_refused_within(15s, range, part_bits, faults)
   })
 }
 
 fn main() -> u8 {
+  if not refuses_too_many_missing() { return 1 }
   for part_bits in 1..=20 {
-    powers = prime_powers(1 << part_bits)
-    count = powers.size
-
-    // The moduli can run out for the range's sake, the faults', or both.
-    for faults in [
-      Faults {},
-      Faults { wrong: count / 4 },
-      Faults { missing: count - 1 },
-      Faults { missing: count },
-    ] {
-      // It has one number more than the moduli can tell apart.
-      range = Range.from_big(Integer.from_int(0), product(powers[..count - faults.spares()]))
-      if not is_refused_quickly(range, part_bits, faults) {
-        Log.line("{faults.spares()} spares of {part_bits} bits weren't refused as too narrow")
-        return 1
-      }
-    }
+    if not refuses_one_number_too_many(part_bits) { return 1 }
   }
 
   0

@@ -128,6 +128,12 @@ test summary {
   48, 8_192 => (174, 281_474_976_709_177, 48_976_645_947_539_715)
 }
 
+test "the moduli for 6,000 missing parts, which are nearly all that 16 bits have" {
+  set_time_limit(120s)
+  moduli = Scheme(Range(0, 1000), 16, Faults { missing: 6000 }).moduli
+  expect moduli.size == 6001 and moduli[..3] == [4297, 4327, 4337] and moduli.sum() == 204_226_046
+}
+
 test "parts can be read under a scheme that divides the same spares differently" (value: Int) {
   writer = int_scheme(16, Faults { missing: 2 })
   var stored = Encoded(writer, value, writer.range).remainders
