@@ -26,24 +26,21 @@ fn damaged(written: [Slot], take last: Slot, flip: u8) -> List<Slot> {
   slots
 }
 
-fn long_list_shares(scheme: Scheme) -> List<Slot> {
-  write_shares(
-    scheme,
-    List.filled_by(count, place => Encoded(scheme, value_at(place), scheme.range)),
-  )
-}
+fn wiped(slot: Slot) -> Slot { slot.map(share => List.filled(share.size, u8(0))) }
 
 // This should take about a second.
-fn repairs_a_long_list() -> Bool {
+fn is_restored(slots: [Slot], written: [Slot], to_rewrite: [Int]) -> Bool {
   scheme = byte_scheme()
-  written = long_list_shares(scheme)
-  if not written.all(slot => slot is some(share) and share.size <= 100_064) { return false }
-
-  slots = damaged(written, none, 4)
   repaired = tasks.isolated(
     limits: tasks.Limits { cpu: :total(10s), memory: 24 * megabyte },
     () => repair_shares(scheme, slots),
   )
+  repaired.shares.map(share => some(share)) == written and repaired.to_rewrite == to_rewrite
+}
+
+fn reads_and_repairs_a_lost_disk(written: [Slot]) -> Bool {
+  scheme = byte_scheme()
+  slots = damaged(written, none, 4)
   numbers = tasks.isolated(
     limits: tasks.Limits { cpu: :total(10s), memory: 100 * megabyte },
     () => read_shares(scheme, slots),
@@ -53,37 +50,16 @@ fn repairs_a_long_list() -> Bool {
     if decoded.value.to_int() != value_at(place) or decoded.wrong != [place % 5] { return false }
   }
 
-  numbers.size == count
-    and repaired.shares.map(share => some(share)) == written
-    and repaired.to_rewrite == [5, 0, 1, 2, 3, 4]
+  numbers.size == count and is_restored(slots, written, [5, 0, 1, 2, 3, 4])
 }
 
-fn repairs_a_wiped_disk() -> Bool {
-  scheme = byte_scheme()
-  written = long_list_shares(scheme)
-  last = written[5] else return false
-  slots = damaged(written, List.filled(last.size, u8(0)), 1)
-  repaired = tasks.isolated(
-    limits: tasks.Limits { cpu: :total(10s), memory: 24 * megabyte },
-    () => repair_shares(scheme, slots),
-  )
-  repaired.shares.map(share => some(share)) == written and repaired.to_rewrite == [5, 0, 1, 2, 3, 4]
+fn repairs_a_wiped_disk(written: [Slot]) -> Bool {
+  is_restored(damaged(written, wiped(written[5]), 1), written, [5, 0, 1, 2, 3, 4])
 }
 
 // The second lost slot takes the allowance for a wrong part, so no number has another fault.
-fn repairs_two_wiped_disks() -> Bool {
-  scheme = byte_scheme()
-  written = long_list_shares(scheme)
-  var slots = copy written
-  for index in [0, 1] {
-    slots[index] = written[index].map(share => List.filled(share.size, u8(0)))
-  }
-
-  repaired = tasks.isolated(
-    limits: tasks.Limits { cpu: :total(10s), memory: 24 * megabyte },
-    () => repair_shares(scheme, slots),
-  )
-  repaired.shares.map(share => some(share)) == written and repaired.to_rewrite == [0, 1]
+fn repairs_two_wiped_disks(written: [Slot]) -> Bool {
+  is_restored(written[..2].map(wiped) + written[2..], written, [0, 1])
 }
 
 // Every heading has the right check, and gives a count of numbers that aren't there.
@@ -109,17 +85,25 @@ fn fails_with<T>(expected: Damage, call: fn() -> T fails Refusal | Damage | Unde
 }
 
 fn main() -> u8 {
-  if not repairs_a_long_list() {
-    Log.line("a long list's shares were too large, or didn't come back")
+  scheme = byte_scheme()
+  numbers = List.filled_by(count, place => Encoded(scheme, value_at(place), scheme.range))
+  written = write_shares(scheme, numbers)
+  if not written.all(slot => slot is some(share) and share.size <= 100_064) {
+    Log.line("a long list's shares were missing or too large")
     return 1
   }
 
-  if not repairs_a_wiped_disk() {
+  if not reads_and_repairs_a_lost_disk(written) {
+    Log.line("a long list with an empty slot didn't come back")
+    return 1
+  }
+
+  if not repairs_a_wiped_disk(written) {
     Log.line("a long list with a wiped share didn't come back")
     return 1
   }
 
-  if not repairs_two_wiped_disks() {
+  if not repairs_two_wiped_disks(written) {
     Log.line("a long list with two wiped shares didn't come back")
     return 1
   }
