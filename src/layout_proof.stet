@@ -88,6 +88,7 @@ proof fn fields_are_in_place(layout: Layout, share: [u8], index: Int, heading: H
   require layout.has_heading(share, index, heading)
   claim layout.has_fields(share, heading)
 
+  // So any count fits in its eight bytes.
   prove pow256(8) == 1 << 64
 }
 

@@ -137,6 +137,7 @@ pub proof fn trading_keeps_the_count(layout: Layout, traded: Layout, slots: [Slo
     }
   }
 
+  // The slots that reading finds empty are the lost ones, and `traded` allows that many.
   emptying_finds_the_lost(layout, slots, sound)
 }
 

@@ -127,8 +127,11 @@ proof fn miss_is_zero(rows: Rows, origin: Origin, radius: Int, previous_miss: In
   claim miss == 0
 
   back = -rows.previous_multiplier
+
+  // The value is within the radius, and stays so when both are scaled.
   mul_monotonic(origin.value, radius, back)
 
+  // Scaling each row by the other's multiplier makes the value cancel when they're added.
   multiply_both_sides(
     rows.previous + back * origin.value,
     previous_miss * origin.right,
